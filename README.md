@@ -1,0 +1,2 @@
+# tagging
+Converts between a label on every item and labeled spans.
