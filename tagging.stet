@@ -2,3 +2,5 @@
 // carries spans across to a different division of the same material.
 
 pub module
+
+part src/tags

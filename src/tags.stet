@@ -1,0 +1,67 @@
+// The tag on one item, and its usual spelling, as in "B-PER".
+
+part of tagging
+
+// Where an item stands in its span. A convention says which marks are used, and when.
+pub type Mark = begin | inside | end | single
+
+// An item is outside every span, or has a mark and its span's label.
+pub type Tag<L> = outside | marked(Mark, L)
+
+// The letters for begin, inside, end and single. They're one convention's marks, spelled three
+// ways.
+pub type Letters = bioes | bilou | bmes
+
+table letter(mark: Mark, letters: Letters) -> Str {
+  :begin  | _      => "B"
+  :inside | :bmes  => "M"
+  :inside | _      => "I"
+  :end    | :bilou => "L"
+  :end    | _      => "E"
+  :single | :bilou => "U"
+  :single | _      => "S"
+}
+
+table mark_of(text: Str) -> Mark? {
+  "B"        => :begin
+  "I" or "M" => :inside
+  "E" or "L" => :end
+  "S" or "U" => :single
+  else       => none
+}
+
+// The text at position `at` isn't a tag.
+pub data NotATag { at: Int, text: Text }
+
+NotATag is Shown {
+  fn text(self) -> Text {
+    "item {@at} has \"{@text}\", which isn't a tag such as O or B-PER"
+  }
+}
+
+// Reads "O", or a letter, a hyphen and a label, in any of the three spellings. A letter alone, as
+// word segmenters write it, has the empty label.
+pub fn parse_tag(text: Str) -> Tag<Text>? {
+  if text == "O" { return :outside }
+  (prefix, label) = text.cut('-')
+  if label == "" { return none }  // "B-" has probably lost its label.
+  :marked(try mark_of(prefix), label else "")
+}
+
+// Reads a tag for each item, and fails at the first text that isn't one.
+pub fn parse_tags(texts: [Str]) -> List<Tag<Text>> fails NotATag {
+  var tags = List<Tag<Text>>()
+  for at, text in texts { tags.push(parse_tag(text) else fail NotATag { at, text }) }
+  tags
+}
+
+// Writes the tag as `parse_tag` reads it.
+pub fn Tag.spelled<L: Shown>(self, letters: Letters = :bioes) -> Text {
+  :marked(mark, label) = self else return "O"
+  name = "{label}"
+  if name.is_empty() { letter(mark, letters) } else { "{letter(mark, letters)}-{name}" }
+}
+
+Tag<L: Shown> is Shown {
+  fn text(self) -> Text { @spelled() }
+}
