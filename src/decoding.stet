@@ -1,0 +1,42 @@
+// From tags to spans, strictly.
+
+part of tagging
+
+// The first tag that the convention doesn't allow where it stands.
+pub data Impossible<L> { at: Int, tag: Tag<L>, fault: Fault }
+
+Impossible<L: Shown> is Shown {
+  fn text(self) -> Text {
+    reason = match @fault {
+      :foreign_mark => "has a mark that this convention doesn't use"
+      :stray => "continues a span that wasn't begun"
+      :unfinished => "leaves its span unfinished"
+      :needless_mark => "marks an edge that touches no span with the same label"
+    }
+
+    "{@tag} at item {@at} {reason}"
+  }
+}
+
+// Returns the spans that the tags mark, in order. It fails at the first impossible tag, and repairs
+// nothing.
+pub fn decode<L: Equal + Copy + Owned>(tags: [Tag<L>], convention: Convention) -> List<Span<L>>
+    fails Impossible<L> {
+  for at, tag in tags {
+    if fault_at(tags, at, convention) is some(fault) { fail Impossible { at, tag, fault } }
+  }
+
+  read_runs(tags)
+}
+
+// Returns a span for each run of tags that continue one another, whether or not they're possible.
+fn read_runs<L: Equal + Copy + Owned>(tags: [Tag<L>]) -> List<Span<L>> {
+  var runs = List<Span<L>>(), start = 0
+  for at, tag in tags {
+    if is_crossed(tags, at + 1) { continue }
+    if tag is :marked(_, label) { runs.push(Span { start, end: at + 1, label }) }
+    start = at + 1
+  }
+
+  runs
+}

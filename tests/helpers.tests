@@ -1,0 +1,62 @@
+// Short ways to write tags and spans, and a plain model of the conventions. The model is written
+// from their usual definitions, and calls none of the package's conversions.
+import tagging { Convention, Mark, Span, Tag, parse_tags }
+
+pub fn tags(line: Str) -> List<Tag<Text>> {
+  parse_tags(line.words().list()) catch e { panic("{e}") }
+}
+
+pub fn span(start: Int, end: Int, label: Str) -> Span<Text> { Span { start, end, label } }
+
+// With only two labels, neighbors often share one.
+pub type Kind = person | place
+
+// Every sequence of `size` tags.
+pub fn all_sequences(size: Int) -> List<List<Tag<Kind>>> {
+  if size == 0 { return [[]] }
+  var choices: List<Tag<Kind>> = [:outside]
+  for mark in Mark.all {
+    for kind in Kind.all { choices.push(:marked(mark, kind)) }
+  }
+
+  all_sequences(size - 1).flat_map(before => choices.map(tag => before + [tag]))
+}
+
+// Every way to lay spans over `size` items without overlaps, each in order.
+pub fn all_layouts(size: Int) -> List<List<Span<Kind>>> {
+  if size == 0 { return [[]] }
+  var layouts = all_layouts(size - 1)
+  for start in 0..size {
+    for before in all_layouts(start) {
+      for label in Kind.all { layouts.push(before + [Span { start, end: size, label }]) }
+    }
+  }
+
+  layouts
+}
+
+// The tags of spans that don't overlap.
+pub fn model_tags(spans: [Span<Kind>], size: Int, convention: Convention) -> List<Tag<Kind>> {
+  List.filled_by(size, at => {
+    own = spans.first_where(each => each.start <= at < each.end) else return Tag<Kind>.outside
+    is_first = at == own.start
+    is_last = at == own.end - 1
+    follows_twin = spans.any(other => other.end == at and other.label == own.label)
+    precedes_twin = spans.any(other => other.start == at + 1 and other.label == own.label)
+    mark: Mark = match convention {
+      :iob1 if follows_twin => :begin
+      :ioe1 if precedes_twin => :end
+      :bioes if is_first and is_last => :single
+      :bio | :bioes if is_first => :begin
+      :ioe2 | :bioes if is_last => :end
+      else => :inside
+    }
+
+    :marked(mark, own.label)
+  })
+}
+
+// Whether two of the spans touch and have the same label.
+pub fn has_twins(spans: [Span<Kind>]) -> Bool {
+  spans.any(a => spans.any(b => a.end == b.start and a.label == b.label))
+}
