@@ -3,14 +3,33 @@
 
 pub module
 
-part src/tags, src/conventions, src/decoding
+part src/tags, src/conventions, src/decoding, src/encoding
 
 // The items from `start` up to, but not including, `end`.
 pub data Span<L> { start: Int, end: Int, label: L }
+
+Span<L: Shown> is Shown {
+  fn text(self) -> Text { "{@label} {@start}..{@end}" }
+}
 
 // Returns the items that the span covers. It has to lie within them.
 pub fn Span.of<L, Item>(self, items: [Item]) -> [Item] {
   require 0 <= @start <= @end <= items.size
 
   items[@start..@end]
+}
+
+// A span ends before it starts, or doesn't lie within the `size` items that there are.
+pub data OutOfRange { start: Int, end: Int, size: Int }
+
+OutOfRange is Shown {
+  fn text(self) -> Text { "the span {@start}..{@end} isn't a range within 0..{@size}" }
+}
+
+fn check_ranges<L>(spans: [Span<L>], size: Int) fails OutOfRange {
+  for span in spans {
+    if not (0 <= span.start <= span.end <= size) {
+      fail OutOfRange { start: span.start, end: span.end, size }
+    }
+  }
 }

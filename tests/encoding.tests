@@ -1,0 +1,97 @@
+import tagging { Convention, Loss, OutOfRange, Span, decode, encode, encode_lossy }
+import ./helpers { Kind, all_layouts, has_twins, model_tags, span, tags }
+
+test "each convention tags the same three spans" {
+  spans = [span(0, 2, "PER"), span(2, 3, "PER"), span(3, 4, "LOC")]
+  expect encode(spans, 5, :iob1) == tags("I-PER I-PER B-PER I-LOC O")
+  expect encode(spans, 5, :bio) == tags("B-PER I-PER B-PER B-LOC O")
+  expect encode(spans, 5, :ioe1) == tags("I-PER E-PER I-PER I-LOC O")
+  expect encode(spans, 5, :ioe2) == tags("I-PER E-PER E-PER E-LOC O")
+  expect encode(spans, 5, :bioes) == tags("B-PER E-PER S-PER S-LOC O")
+}
+
+test "spans survive a round trip, in whichever order they're given" {
+  convention = each(Convention.all)
+  size = each(0..=7)
+  for spans in all_layouts(size) {
+    if convention == :io and has_twins(spans) {
+      expect encode(spans, size, convention) fails Loss { cause: :merges_with(_), .. }
+      continue
+    }
+
+    encoded = encode(spans, size, convention)
+    expect encoded == model_tags(spans, size, convention)
+    expect encode(spans.reversed(), size, convention) == encoded
+    expect decode(encoded, convention) == spans
+  }
+}
+
+test "IO reports each span that runs into the one before" {
+  spans = [span(0, 1, "PER"), span(1, 2, "PER"), span(2, 3, "PER"), span(3, 4, "LOC")]
+  encoded = encode_lossy(spans, 4, :io)
+  expect encoded.tags == tags("I-PER I-PER I-PER I-LOC")
+  expect encoded.losses.map(loss => "{loss}") == [
+    "the span PER 1..2 can't be told apart from PER 0..1",
+    "the span PER 2..3 can't be told apart from PER 1..2",
+  ]
+}
+
+test "of overlapping spans, the first to start is kept, then the longer, then the first listed" {
+  spans = [span(2, 4, "A"), span(0, 1, "B"), span(0, 3, "C"), span(0, 3, "D"), span(3, 4, "E")]
+  encoded = encode_lossy(spans, 4, :bio)
+  expect encoded.tags == tags("B-C I-C I-C B-E")
+  expect encoded.losses.map(loss => "{loss}") == [
+    "the span D 0..3 overlaps C 0..3",
+    "the span B 0..1 overlaps C 0..3",
+    "the span A 2..4 overlaps C 0..3",
+  ]
+}
+
+test "no convention can express a repeated span or an empty one" {
+  convention = each(Convention.all)
+  once = span(0, 1, "PER")
+  expect encode([once, once], 1, convention) fails Loss { cause: :overlaps(_), .. }
+  expect encode([span(1, 1, "PER")], 1, convention) fails Loss { cause: :empty, .. }
+}
+
+test "a span that's out of range is refused, even by the lossy call" {
+  (start, end) = each((-1, 1), (2, 4), (2, 1), (4, 4), (0, Int.min_value()), (0, Int.max_value()))
+  spans = [span(0, 1, "PER"), span(start, end, "PER")]
+  expect encode(spans, 3, :bio) fails OutOfRange { size: 3, .. }
+  expect encode_lossy(spans, 3, :bio) fails OutOfRange { size: 3, .. }
+}
+
+type Position = Int where 0 <= it <= 8
+
+test "every span comes back or is reported" (
+  drawn: List<(Position, Position, Kind)>,
+  convention: Convention,
+) {
+  spans = drawn.map(((a, b, label)) => Span { start: min(a, b), end: max(a, b), label })
+  encoded = encode_lossy(spans, 8, convention)
+
+  // What's left once the spans that were reported as left out are taken away.
+  var tagged = copy spans
+  for loss in encoded.losses {
+    match loss.cause {
+      :empty => expect loss.span.start == loss.span.end
+      :overlaps(other) => expect max(other.start, loss.span.start) < min(other.end, loss.span.end)
+      :merges_with(other) => {
+        expect convention == :io and has_twins([other, loss.span])
+        continue
+      }
+    }
+
+    _ = tagged.remove(tagged.find(loss.span) else panic("a loss names a span that wasn't given"))
+  }
+
+  expect encoded.tags == model_tags(tagged, 8, convention)
+  decoded = decode(encoded.tags, convention)
+  expect decoded.size + encoded.losses.size == spans.size
+  if convention != :io { expect decoded == tagged.sorted_by(each => each.start) }
+  if encoded.losses.is_empty() {
+    expect encode(spans, 8, convention) == encoded.tags
+  } else {
+    expect encode(spans, 8, convention) fails Loss { .. }
+  }
+}
