@@ -3,7 +3,7 @@
 
 pub module
 
-part src/tags, src/conventions, src/decoding, src/encoding
+part src/tags, src/conventions, src/decoding, src/encoding, src/repairing
 
 // The items from `start` up to, but not including, `end`.
 pub data Span<L> { start: Int, end: Int, label: L }

@@ -51,6 +51,26 @@ fn is_crossed<L: Equal>(tags: [Tag<L>], boundary: Int) -> Bool {
   marks_connect(tags, boundary) and labels_match(tags, boundary)
 }
 
+// Whether a span starts at this tag, without the mark that the convention puts on every start.
+fn lacks_start<L: Equal>(tags: [Tag<L>], at: Int, convention: Convention) -> Bool {
+  require 0 <= at < tags.size
+
+  convention.starts == :everywhere
+    and tags[at] is :marked(mark, _)
+    and not mark.marks_start()
+    and not is_crossed(tags, at)
+}
+
+// Whether a span ends at this tag, without the mark that the convention puts on every end.
+fn lacks_end<L: Equal>(tags: [Tag<L>], at: Int, convention: Convention) -> Bool {
+  require 0 <= at < tags.size
+
+  convention.ends == :everywhere
+    and tags[at] is :marked(mark, _)
+    and not mark.marks_end()
+    and not is_crossed(tags, at + 1)
+}
+
 // Returns why the tag at `at` is impossible between its neighbors, or none if it's possible.
 fn fault_at<L: Equal>(tags: [Tag<L>], at: Int, convention: Convention) -> Fault? {
   require 0 <= at < tags.size
@@ -58,16 +78,16 @@ fn fault_at<L: Equal>(tags: [Tag<L>], at: Int, convention: Convention) -> Fault?
   :marked(mark, _) = tags[at] else return none
   if mark.marks_start() and convention.starts == :nowhere { return :foreign_mark }
   if mark.marks_end() and convention.ends == :nowhere { return :foreign_mark }
+  if lacks_start(tags, at, convention) { return :stray }
+  if lacks_end(tags, at, convention) { return :unfinished }
 
-  match convention.starts {
-    :everywhere if not mark.marks_start() and not is_crossed(tags, at) => return :stray
-    :between_twins if mark.marks_start() and not labels_match(tags, at) => return :needless_mark
-    else => {}
+  if mark.marks_start() and convention.starts == :between_twins and not labels_match(tags, at) {
+    return :needless_mark
   }
 
-  match convention.ends {
-    :everywhere if not mark.marks_end() and not is_crossed(tags, at + 1) => :unfinished
-    :between_twins if mark.marks_end() and not labels_match(tags, at + 1) => :needless_mark
-    else => none
+  if mark.marks_end() and convention.ends == :between_twins and not labels_match(tags, at + 1) {
+    return :needless_mark
   }
+
+  none
 }

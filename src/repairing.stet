@@ -1,0 +1,91 @@
+// Turns any sequence of tags into a possible one, and lists what that took.
+
+part of tagging
+
+// What to do with a run of tags that lacks an edge which its convention always marks. It either
+// starts with a stray continuation, or is left unfinished.
+pub type Policy =
+  | keep  // Make it a span of its own.
+  | drop  // Put all of its items outside.
+  | join  // If only a change of label parts it from its neighbor, make them one span. Else keep it.
+
+// A tag that was changed.
+pub data Repair<L> { at: Int, was: Tag<L>, now: Tag<L> }
+
+Repair<L: Shown> is Shown {
+  fn text(self) -> Text { "{@was} at item {@at} became {@now}" }
+}
+
+// The repaired tags, the spans that they mark, and each change from left to right.
+pub data Repaired<L> { tags: List<Tag<L>>, spans: List<Span<L>>, repairs: List<Repair<L>> }
+
+// Repairs the tags by the policy. Under every policy, a mark that's foreign or needless is read for
+// what it says about the span's edges, and rewritten as the convention would have it.
+pub fn repair<L: Equal + Copy + Owned>(
+  tags: [Tag<L>],
+  convention: Convention,
+  policy: Policy,
+) -> Repaired<L> {
+  runs = read_runs(tags)
+  settled = match policy {
+    :keep => runs
+    :drop => complete_runs(runs, tags, convention)
+    :join => joined_runs(runs, tags, convention)
+  }
+
+  repaired = write_tags(settled, tags.size, convention)
+
+  // The spans are read again, since IO merges neighbors that a foreign mark had kept apart.
+  Repaired { spans: read_runs(repaired), repairs: differences(tags, repaired), tags: repaired }
+}
+
+fn complete_runs<L: Equal + Copy + Owned>(
+  runs: [Span<L>],
+  tags: [Tag<L>],
+  convention: Convention,
+) -> List<Span<L>> {
+  runs.filter(
+    run => not lacks_start(tags, run.start, convention)
+      and not lacks_end(tags, run.end - 1, convention)
+  )
+}
+
+fn joined_runs<L: Equal + Copy + Owned>(
+  runs: [Span<L>],
+  tags: [Tag<L>],
+  convention: Convention,
+) -> List<Span<L>> {
+  var joined = List<Span<L>>()
+  for run in runs {
+    if joined.is_empty() or not is_only_relabeled(tags, run.start, convention) {
+      joined.push(run)
+      continue
+    }
+
+    edit previous = joined[joined.size - 1]
+    previous.end = run.end
+
+    // The label comes from the edge that the convention marks, and in IOE2 that's the end.
+    if convention.starts != :everywhere { previous.label = run.label }
+  }
+
+  joined
+}
+
+// Whether the marks carry a span over this boundary, and it's a fault that the label changes there.
+// In IO, IOB1 and IOE1 it's no fault, since that's how one span follows another.
+fn is_only_relabeled<L: Equal>(tags: [Tag<L>], boundary: Int, convention: Convention) -> Bool {
+  marks_connect(tags, boundary)
+    and (lacks_start(tags, boundary, convention) or lacks_end(tags, boundary - 1, convention))
+}
+
+fn differences<L: Equal + Copy + Owned>(before: [Tag<L>], after: [Tag<L>]) -> List<Repair<L>> {
+  require before.size == after.size
+
+  var repairs = List<Repair<L>>()
+  for at, was in before {
+    if was != after[at] { repairs.push(Repair { at, was, now: after[at] }) }
+  }
+
+  repairs
+}
