@@ -3,7 +3,13 @@
 
 pub module
 
-part src/tags, src/conventions, src/decoding, src/encoding, src/repairing
+part src/tags
+part src/conventions
+part src/decoding
+part src/encoding
+part src/repairing
+part src/divisions
+part src/carrying
 
 // The items from `start` up to, but not including, `end`.
 pub data Span<L> { start: Int, end: Int, label: L }

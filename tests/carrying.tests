@@ -1,0 +1,151 @@
+import tagging { Adjustment, Edges, Extent, Mismatch, OutOfOrder, OutOfRange, Span, carry, encode }
+import ./helpers { span }
+
+fn extents(pairs: [(Int, Int)]) -> List<Extent> {
+  pairs.map(((start, end)) => Extent { start, end })
+}
+
+// "Ada Lovelace's notes"
+const words: List<Extent> = extents([(0, 3), (4, 12), (12, 14), (15, 20)])
+
+// [CLS] Ada Love lace 's notes [SEP]
+const pieces: List<Extent> = extents([(0, 0), (0, 3), (4, 8), (8, 12), (12, 14), (15, 20), (0, 0)])
+
+// Ada Love lace's notes
+const coarse: List<Extent> = extents([(0, 3), (4, 8), (8, 14), (15, 20)])
+
+test "a span whose edges match goes across and back under every policy" {
+  edges = each(Edges.all)
+  there = carry([span(0, 2, "PER")], words, pieces, edges)
+  expect there.spans == [span(1, 4, "PER")] and there.adjustments.is_empty()
+  expect carry(there.spans, pieces, words, edges).spans == [span(0, 2, "PER")]
+}
+
+test "an edge inside a piece is expanded, shrunk or refused" {
+  spans = [span(3, 4, "DOC"), span(0, 2, "PER")]
+  expanded = carry(spans, words, coarse, :expand)
+  expect expanded.spans == [span(3, 4, "DOC"), span(0, 3, "PER")]
+  expect expanded.adjustments.map(each => "{each}") == ["span 1 at 0..12 became 0..14"]
+
+  shrunk = carry(spans, words, coarse, :shrink)
+  expect shrunk.spans == [span(3, 4, "DOC"), span(0, 2, "PER")]
+  expect shrunk.adjustments.map(each => "{each}") == ["span 1 at 0..12 became 0..8"]
+
+  expect carry(spans, words, coarse, :refuse) fails Mismatch { index: 1, .. }
+}
+
+test "a span that shrinks to nothing is dropped and listed" {
+  shrunk = carry([span(2, 3, "POS")], words, coarse, :shrink)
+  expect shrunk.spans.is_empty()
+  expect shrunk.adjustments.map(each => "{each}") == ["span 0 at 12..14 was dropped"]
+}
+
+test "spans that expand into one piece are both listed, and can't then be encoded" {
+  expanded = carry([span(0, 2, "PER"), span(2, 3, "POS")], words, coarse, :expand)
+  expect expanded.spans == [span(0, 3, "PER"), span(2, 3, "POS")]
+  expect expanded.adjustments.size == 2
+  expect encode(expanded.spans, coarse.size, :bio) fails tagging.Loss { cause: :overlaps(_), .. }
+}
+
+test "a target that was cut short loses nothing silently" {
+  spans = [span(0, 2, "PER"), span(3, 4, "DOC")]
+  expanded = carry(spans, words, pieces[..3], :expand)
+  expect expanded.spans == [span(1, 3, "PER")]
+  expect expanded.adjustments.map(each => "{each}")
+    == ["span 0 at 0..12 became 0..8", "span 1 at 15..20 was dropped"]
+
+  expect carry(spans, words, pieces[..3], :refuse) fails Mismatch { index: 0, .. }
+}
+
+test "an item without material is never a span's edge" {
+  expect carry([span(0, 7, "ALL")], pieces, pieces, :refuse).spans == [span(1, 6, "ALL")]
+  empty = each(span(0, 1, "CLS"), span(2, 2, "GAP"))
+  expect carry([empty], pieces, words, :expand).adjustments
+    == [Adjustment { index: 0, was: none, now: none }]
+
+  expect carry([empty], pieces, words, :refuse) fails Mismatch { index: 0, extent: none }
+}
+
+test "pieces that share a character go together" {
+  characters = extents([(0, 1), (1, 2)])
+  bytes = extents([(0, 1), (0, 1), (1, 2), (1, 2), (1, 2)])
+  expect carry([span(1, 2, "X")], characters, bytes, :refuse).spans == [span(2, 5, "X")]
+}
+
+test "offsets may be any numbers" {
+  halves = extents([(Int.min_value(), 0), (0, Int.max_value())])
+  whole = extents([(Int.min_value(), Int.max_value())])
+  expect carry([span(0, 2, "X")], halves, whole, :refuse).spans == [span(0, 1, "X")]
+}
+
+test "bad input is refused under every policy" {
+  edges = each(Edges.all)
+  spans = [span(0, 1, "X")]
+  bad = extents([(2, 6), each((8, 7), (1, 7), (3, 5))])
+  expect carry(spans, bad, words, edges) fails OutOfOrder { side: :source, at: 1, .. }
+  expect carry(spans, words, bad, edges) fails OutOfOrder { side: :target, at: 1, .. }
+  expect carry([span(3, 5, "X")], words, pieces, edges) fails OutOfRange { size: 4, .. }
+}
+
+// Every division of the offsets 0 to 3 into at most three items, with gaps, overlaps and empty
+// items.
+fn all_divisions() -> List<List<Extent>> {
+  choices = extents([(0, 0), (2, 2), (0, 1), (0, 2), (0, 3), (1, 2), (1, 3), (2, 3)])
+  var divisions: List<List<Extent>> = [[]], longest: List<List<Extent>> = [[]]
+  for _ in 0..3 {
+    longest = longest.flat_map(before => choices.map(extent => before + [extent]))
+    divisions.extend(longest)
+  }
+
+  divisions.filter(division => {
+    solid = division.filter(extent => extent.start < extent.end)
+    solid.map(extent => extent.start).is_sorted() and solid.map(extent => extent.end).is_sorted()
+  })
+}
+
+// The model looks at every unit of material, and every item.
+fn units(extent: Extent) -> List<Int> {
+  List.filled_by(extent.end - extent.start, step => extent.start + step)
+}
+
+fn hull(items: [Extent]) -> Extent? {
+  all = items.flat_map(units)
+  Extent { start: try all.min(), end: (try all.max()) + 1 }
+}
+
+fn expect_as_modeled(given: Span<Text>, source: [Extent], target: [Extent], edges: Edges) {
+  was = hull(given.of(source))
+  material = units(was else Extent { start: 0, end: 0 })
+  touched = target.filter(item => units(item).any(unit => material.has(unit)))
+  is_match = was is not none and hull(touched) == was
+  if edges == :refuse and not is_match {
+    expect carry([given], source, target, edges) fails Mismatch { index: 0, .. }
+    return
+  }
+
+  taken = touched.filter(item => edges != :shrink or units(item).all(unit => material.has(unit)))
+  carried = carry([given], source, target, edges)
+  if target.find_where(item => taken.has(item)) is some(first)
+      and target.find_last_where(item => taken.has(item)) is some(last) {
+    expect carried.spans == [span(first, last + 1, given.label)]
+  } else {
+    expect carried.spans.is_empty()
+  }
+
+  if is_match {
+    expect carried.adjustments.is_empty()
+  } else {
+    expect carried.adjustments == [Adjustment { index: 0, was, now: hull(taken) }]
+  }
+}
+
+test "every small span lands where a look at each unit of material puts it" {
+  edges = each(Edges.all)
+  (start, end) = each((0, 0), (0, 1), (0, 2), (0, 3), (1, 2), (1, 3), (2, 3))
+  divisions = all_divisions()
+  for source in divisions.filter(division => end <= division.size) {
+    for target in divisions {
+      expect_as_modeled(span(start, end, "X"), source, target, edges)
+    }
+  }
+}
