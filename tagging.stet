@@ -12,14 +12,14 @@ part src/divisions
 part src/carrying
 
 // The items from `start` up to, but not including, `end`.
-pub data Span<L> { start: Int, end: Int, label: L }
+pub data Span<L: Owned> { start: Int, end: Int, label: L }
 
-Span<L: Shown> is Shown {
+Span<L: Shown + Owned> is Shown {
   fn text(self) -> Text { "{@label} {@start}..{@end}" }
 }
 
 // Returns the items that the span covers. It has to lie within them.
-pub fn Span.of<L, Item>(self, items: [Item]) -> [Item] {
+pub fn Span.of<L: Owned, Item>(self, items: [Item]) -> [Item] {
   require 0 <= @start <= @end <= items.size
 
   items[@start..@end]
@@ -32,7 +32,7 @@ OutOfRange is Shown {
   fn text(self) -> Text { "the span {@start}..{@end} isn't a range within 0..{@size}" }
 }
 
-fn check_ranges<L>(spans: [Span<L>], size: Int) fails OutOfRange {
+fn check_ranges<L: Owned>(spans: [Span<L>], size: Int) fails OutOfRange {
   for span in spans {
     if not (0 <= span.start <= span.end <= size) {
       fail OutOfRange { start: span.start, end: span.end, size }

@@ -31,7 +31,7 @@ Mismatch is Shown {
 }
 
 // The spans that weren't dropped, in the order that they were given, and what was adjusted.
-pub data Carried<L> { spans: List<Span<L>>, adjustments: List<Adjustment> }
+pub data Carried<L: Owned> { spans: List<Span<L>>, adjustments: List<Adjustment> }
 
 // Turns spans over the `source` items into spans over the `target` items. Each span is carried by
 // itself, so they may overlap, and two that expand into the same item will.

@@ -30,7 +30,7 @@ fn Mark.marks_start(self) -> Bool { self is :begin | :single }
 fn Mark.marks_end(self) -> Bool { self is :end | :single }
 
 // Whether the tags on both sides of a boundary have the same label.
-fn labels_match<L: Equal>(tags: [Tag<L>], boundary: Int) -> Bool {
+fn labels_match<L: Equal + Owned>(tags: [Tag<L>], boundary: Int) -> Bool {
   0 < boundary < tags.size
     and tags[boundary - 1] is :marked(_, before)
     and tags[boundary] is :marked(_, after)
@@ -38,7 +38,7 @@ fn labels_match<L: Equal>(tags: [Tag<L>], boundary: Int) -> Bool {
 }
 
 // Whether the marks on both sides of a boundary would let one span cross it, whatever their labels.
-fn marks_connect<L>(tags: [Tag<L>], boundary: Int) -> Bool {
+fn marks_connect<L: Owned>(tags: [Tag<L>], boundary: Int) -> Bool {
   0 < boundary < tags.size
     and tags[boundary - 1] is :marked(before, _)
     and not before.marks_end()
@@ -47,12 +47,12 @@ fn marks_connect<L>(tags: [Tag<L>], boundary: Int) -> Bool {
 }
 
 // Whether one span crosses a boundary. That's the same under every convention.
-fn is_crossed<L: Equal>(tags: [Tag<L>], boundary: Int) -> Bool {
+fn is_crossed<L: Equal + Owned>(tags: [Tag<L>], boundary: Int) -> Bool {
   marks_connect(tags, boundary) and labels_match(tags, boundary)
 }
 
 // Whether a span starts at this tag, without the mark that the convention puts on every start.
-fn lacks_start<L: Equal>(tags: [Tag<L>], at: Int, convention: Convention) -> Bool {
+fn lacks_start<L: Equal + Owned>(tags: [Tag<L>], at: Int, convention: Convention) -> Bool {
   require 0 <= at < tags.size
 
   convention.starts == :everywhere
@@ -62,7 +62,7 @@ fn lacks_start<L: Equal>(tags: [Tag<L>], at: Int, convention: Convention) -> Boo
 }
 
 // Whether a span ends at this tag, without the mark that the convention puts on every end.
-fn lacks_end<L: Equal>(tags: [Tag<L>], at: Int, convention: Convention) -> Bool {
+fn lacks_end<L: Equal + Owned>(tags: [Tag<L>], at: Int, convention: Convention) -> Bool {
   require 0 <= at < tags.size
 
   convention.ends == :everywhere
@@ -72,7 +72,7 @@ fn lacks_end<L: Equal>(tags: [Tag<L>], at: Int, convention: Convention) -> Bool 
 }
 
 // Returns why the tag at `at` is impossible between its neighbors, or none if it's possible.
-fn fault_at<L: Equal>(tags: [Tag<L>], at: Int, convention: Convention) -> Fault? {
+fn fault_at<L: Equal + Owned>(tags: [Tag<L>], at: Int, convention: Convention) -> Fault? {
   require 0 <= at < tags.size
 
   :marked(mark, _) = tags[at] else return none

@@ -3,9 +3,9 @@
 part of tagging
 
 // The first tag that the convention doesn't allow where it stands.
-pub data Impossible<L> { at: Int, tag: Tag<L>, fault: Fault }
+pub data Impossible<L: Owned> { at: Int, tag: Tag<L>, fault: Fault }
 
-Impossible<L: Shown> is Shown {
+Impossible<L: Shown + Owned> is Shown {
   fn text(self) -> Text {
     reason = match @fault {
       :foreign_mark => "has a mark that this convention doesn't use"

@@ -3,14 +3,14 @@
 part of tagging
 
 // A span that wouldn't come back from the tags as it was.
-pub data Loss<L> { span: Span<L>, cause: Cause<L> }
+pub data Loss<L: Owned> { span: Span<L>, cause: Cause<L> }
 
-pub type Cause<L> =
+pub type Cause<L: Owned> =
   | empty                 // It has no item to put a tag on.
   | overlaps(Span<L>)     // An item has only one tag, and that other span got it.
   | merges_with(Span<L>)  // IO can't tell it from the span that it follows, which has its label.
 
-Loss<L: Shown> is Shown {
+Loss<L: Shown + Owned> is Shown {
   fn text(self) -> Text {
     match @cause {
       :empty => "the span {@span} has no items to tag"
@@ -20,7 +20,7 @@ Loss<L: Shown> is Shown {
   }
 }
 
-pub data Encoded<L> { tags: List<Tag<L>>, losses: List<Loss<L>> }
+pub data Encoded<L: Owned> { tags: List<Tag<L>>, losses: List<Loss<L>> }
 
 // Returns a tag for each of `size` items. The spans may be in any order. It fails with the first
 // loss, unless `decode` would give every span back.
@@ -61,7 +61,7 @@ pub fn encode_lossy<L: Equal + Copy + Owned>(
   Encoded { tags: write_tags(kept, size, convention), losses }
 }
 
-fn are_twins<L: Equal>(first: Span<L>, second: Span<L>) -> Bool {
+fn are_twins<L: Equal + Owned>(first: Span<L>, second: Span<L>) -> Bool {
   first.end == second.start and first.label == second.label
 }
 

@@ -10,14 +10,14 @@ pub type Policy =
   | join  // If only a change of label parts it from its neighbor, make them one span. Else keep it.
 
 // A tag that was changed.
-pub data Repair<L> { at: Int, was: Tag<L>, now: Tag<L> }
+pub data Repair<L: Owned> { at: Int, was: Tag<L>, now: Tag<L> }
 
-Repair<L: Shown> is Shown {
+Repair<L: Shown + Owned> is Shown {
   fn text(self) -> Text { "{@was} at item {@at} became {@now}" }
 }
 
 // The repaired tags, the spans that they mark, and each change from left to right.
-pub data Repaired<L> { tags: List<Tag<L>>, spans: List<Span<L>>, repairs: List<Repair<L>> }
+pub data Repaired<L: Owned> { tags: List<Tag<L>>, spans: List<Span<L>>, repairs: List<Repair<L>> }
 
 // Repairs the tags by the policy. Under every policy, a mark that's foreign or needless is read for
 // what it says about the span's edges, and rewritten as the convention would have it.
@@ -74,7 +74,11 @@ fn joined_runs<L: Equal + Copy + Owned>(
 
 // Whether the marks carry a span over this boundary, and it's a fault that the label changes there.
 // In IO, IOB1 and IOE1 it's no fault, since that's how one span follows another.
-fn is_only_relabeled<L: Equal>(tags: [Tag<L>], boundary: Int, convention: Convention) -> Bool {
+fn is_only_relabeled<L: Equal + Owned>(
+  tags: [Tag<L>],
+  boundary: Int,
+  convention: Convention,
+) -> Bool {
   marks_connect(tags, boundary)
     and (lacks_start(tags, boundary, convention) or lacks_end(tags, boundary - 1, convention))
 }

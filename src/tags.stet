@@ -6,7 +6,7 @@ part of tagging
 pub type Mark = begin | inside | end | single
 
 // An item is outside every span, or has a mark and its span's label.
-pub type Tag<L> = outside | marked(Mark, L)
+pub type Tag<L: Owned> = outside | marked(Mark, L)
 
 // The letters for begin, inside, end and single. They're one convention's marks, spelled three
 // ways.
@@ -56,12 +56,12 @@ pub fn parse_tags(texts: [Str]) -> List<Tag<Text>> fails NotATag {
 }
 
 // Writes the tag as `parse_tag` reads it.
-pub fn Tag.spelled<L: Shown>(self, letters: Letters = :bioes) -> Text {
+pub fn Tag.spelled<L: Shown + Owned>(self, letters: Letters = :bioes) -> Text {
   :marked(mark, label) = self else return "O"
   name = "{label}"
   if name.is_empty() { letter(mark, letters) } else { "{letter(mark, letters)}-{name}" }
 }
 
-Tag<L: Shown> is Shown {
+Tag<L: Shown + Owned> is Shown {
   fn text(self) -> Text { @spelled() }
 }

@@ -95,3 +95,10 @@ test "every span comes back or is reported" (
     expect encode(spans, 8, convention) fails Loss { .. }
   }
 }
+
+test "a label may be a literal, a number or a tuple" {
+  expect encode([Span { start: 0, end: 1, label: "PER" }], 1, :bio) == tags("B-PER")
+  expect encode([Span { start: 0, end: 1, label: 7 }], 1, :bio) == [:marked(:begin, 7)]
+  expect encode([Span { start: 0, end: 1, label: (1, true) }], 1, :io)
+    == [:marked(:inside, (1, true))]
+}
