@@ -5,6 +5,7 @@ pub module
 
 part src/tags
 part src/conventions
+part src/meaning
 part src/decoding
 part src/encoding
 part src/repairing

@@ -74,6 +74,7 @@ fn lacks_end<L: Equal + Owned>(tags: [Tag<L>], at: Int, convention: Convention) 
 // Returns why the tag at `at` is impossible between its neighbors, or none if it's possible.
 fn fault_at<L: Equal + Owned>(tags: [Tag<L>], at: Int, convention: Convention) -> Fault? {
   require 0 <= at < tags.size
+  claim (result is none) == is_possible(tags, at, convention)
 
   :marked(mark, _) = tags[at] else return none
   if mark.marks_start() and convention.starts == :nowhere { return :foreign_mark }

@@ -22,6 +22,15 @@ Impossible<L: Shown + Owned> is Shown {
 // nothing.
 pub fn decode<L: Equal + Copy + Owned>(tags: [Tag<L>], convention: Convention) -> List<Span<L>>
     fails Impossible<L> {
+  claim succeeds == all_possible(tags, convention)
+  claim if succeeds { are_runs(result, tags) }
+  claim if fails first {
+    0 <= first.at < tags.size
+      and first.tag == tags[first.at]
+      and not is_possible(tags, first.at, convention)
+      and every at in 0..first.at { is_possible(tags, at, convention) }
+  }
+
   for at, tag in tags {
     if fault_at(tags, at, convention) is some(fault) { fail Impossible { at, tag, fault } }
   }
@@ -31,8 +40,17 @@ pub fn decode<L: Equal + Copy + Owned>(tags: [Tag<L>], convention: Convention) -
 
 // Returns a span for each run of tags that continue one another, whether or not they're possible.
 fn read_runs<L: Equal + Copy + Owned>(tags: [Tag<L>]) -> List<Span<L>> {
+  claim are_runs(result, tags)
+
   var runs = List<Span<L>>(), start = 0
   for at, tag in tags {
+    invariant 0 <= start <= at and not continues(tags, start)
+    invariant every i in start + 1..at + 1 { continues(tags, i) }
+    invariant every i in start..at { tags[at] is :marked(_, label) and has_label(tags, i, label) }
+    invariant is_layout(runs, start)
+    invariant every run in runs { is_run(run, tags) }
+    invariant every i in 0..start { tags[i] is :outside or is_covered(i, runs) }
+
     if is_crossed(tags, at + 1) { continue }
     if tag is :marked(_, label) { runs.push(Span { start, end: at + 1, label }) }
     start = at + 1

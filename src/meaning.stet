@@ -1,0 +1,68 @@
+// What tags mean, for the claims. These definitions are never compiled. They deliberately share
+// nothing with the code that they judge, so that one slip can't change both.
+
+part of tagging
+
+// Whether there's an item at `at`, and it has this label.
+pub spec fn has_label<L: Equal + Owned>(tags: [Tag<L>], at: Int, label: L) -> Bool {
+  0 <= at < tags.size and tags[at] is :marked(_, own) and own == label
+}
+
+// Whether the item at `at` continues the span of the one before it.
+pub spec fn continues<L: Equal + Owned>(tags: [Tag<L>], at: Int) -> Bool {
+  0 < at < tags.size
+    and tags[at - 1] is :marked(:begin | :inside, before)
+    and tags[at] is :marked(:inside | :end, label)
+    and before == label
+}
+
+// Whether the convention allows the tag at `at` between its neighbors.
+pub spec fn is_possible<L: Equal + Owned>(tags: [Tag<L>], at: Int, convention: Convention) -> Bool {
+  require 0 <= at < tags.size
+
+  :marked(mark, label) = tags[at] else return true
+  match convention {
+    :io => mark == :inside
+    :iob1 => mark == :inside or (mark == :begin and has_label(tags, at - 1, label))
+    :bio => mark == :begin or (mark == :inside and continues(tags, at))
+    :ioe1 => mark == :inside or (mark == :end and has_label(tags, at + 1, label))
+    :ioe2 => mark == :end or (mark == :inside and continues(tags, at + 1))
+    :bioes => match mark {
+      :begin => continues(tags, at + 1)
+      :inside => continues(tags, at) and continues(tags, at + 1)
+      :end => continues(tags, at)
+      :single => true
+    }
+  }
+}
+
+pub spec fn all_possible<L: Equal + Owned>(tags: [Tag<L>], convention: Convention) -> Bool {
+  every at in 0..tags.size { is_possible(tags, at, convention) }
+}
+
+// Whether the spans each have some of the `size` items, are in order, and don't overlap.
+pub spec fn is_layout<L: Owned>(spans: [Span<L>], size: Int) -> Bool {
+  (every span in spans { 0 <= span.start < span.end <= size }) and every k in 0..spans.size {
+    every j in 0..k { spans[j].end <= spans[k].start }
+  }
+}
+
+// Whether the tags mark this span: no less of it, and no more.
+pub spec fn is_run<L: Equal + Owned>(span: Span<L>, tags: [Tag<L>]) -> Bool {
+  not continues(tags, span.start)
+    and not continues(tags, span.end)
+    and every at in span.start..span.end {
+      has_label(tags, at, span.label) and (at == span.start or continues(tags, at))
+    }
+}
+
+pub spec fn is_covered<L: Owned>(at: Int, spans: [Span<L>]) -> Bool {
+  any span in spans { span.start <= at < span.end }
+}
+
+// Whether these are all the spans that the tags mark, in order.
+pub spec fn are_runs<L: Equal + Owned>(spans: [Span<L>], tags: [Tag<L>]) -> Bool {
+  is_layout(spans, tags.size)
+    and (every span in spans { is_run(span, tags) })
+    and every at in 0..tags.size { tags[at] is :outside or is_covered(at, spans) }
+}
