@@ -11,6 +11,7 @@ part src/encoding
 part src/repairing
 part src/divisions
 part src/carrying
+part src/proofs/writing
 
 // The items from `start` up to, but not including, `end`.
 pub data Span<L: Owned> { start: Int, end: Int, label: L }
@@ -34,6 +35,8 @@ OutOfRange is Shown {
 }
 
 fn check_ranges<L: Owned>(spans: [Span<L>], size: Int) fails OutOfRange {
+  claim succeeds == are_in_range(spans, size)
+
   for span in spans {
     if not (0 <= span.start <= span.end <= size) {
       fail OutOfRange { start: span.start, end: span.end, size }

@@ -29,6 +29,10 @@ pub fn encode<L: Equal + Copy + Owned>(
   size: Size,
   convention: Convention,
 ) -> List<Tag<L>> fails OutOfRange | Loss<L> {
+  claim succeeds == (are_in_range(spans, size) and can_express(spans, convention))
+  claim if succeeds { result.size == size and all_possible(result, convention) }
+  claim if succeeds { are_runs(left_to_right(spans), result) }
+
   Encoded { tags, losses } = encode_lossy(spans, size, convention)
   if losses.first() is some(loss) { fail loss }
   tags
@@ -41,10 +45,65 @@ pub fn encode_lossy<L: Equal + Copy + Owned>(
   size: Size,
   convention: Convention,
 ) -> Encoded<L> fails OutOfRange {
+  claim succeeds == are_in_range(spans, size)
+  claim if succeeds {
+    result.tags.size == size and all_possible(result.tags, convention)
+  }
+
+  claim if succeeds { result.losses.is_empty() == can_express(spans, convention) }
+  claim if succeeds and result.losses.is_empty() { are_runs(left_to_right(spans), result.tags) }
+  claim if succeeds and convention != :io {
+    every span in spans {
+      is_run(span, result.tags) or is_reported(span, result.losses)
+    }
+  }
+
   check_ranges(spans, size)
+  sorted = left_to_right(spans)
+  proof order_is_ignored(spans, sorted, convention)
+  (kept, losses) = sift(sorted, size, convention)
+  Encoded { tags: write_tags(kept, size, convention), losses }
+}
+
+fn left_to_right<L: Copy + Owned>(spans: [Span<L>]) -> List<Span<L>> {
+  claim is_permutation(result, spans)
+  claim every k in 0..result.size {
+    every j in 0..k { result[j].start <= result[k].start }
+  }
+
+  var sorted = copy spans
+  sorted.sort_with((a, b) => a.start < b.start or (a.start == b.start and a.end > b.end))
+  sorted
+}
+
+// Returns the spans that get tags, and the losses.
+fn sift<L: Equal + Copy + Owned>(
+  spans: [Span<L>],
+  size: Size,
+  convention: Convention,
+) -> (List<Span<L>>, List<Loss<L>>) {
+  proved require are_in_range(spans, size)
+  proved require every k in 0..spans.size {
+    every j in 0..k { spans[j].start <= spans[k].start }
+  }
+
+  claim is_layout(result.0, size)
+  claim result.1.is_empty() == can_express(spans, convention)
+  claim if result.1.is_empty() { result.0 == spans and stay_apart(spans, convention) }
+  claim every span in spans { result.0.has(span) or is_reported(span, result.1) }
 
   var kept = List<Span<L>>(), losses = List<Loss<L>>()
-  for span in spans.sorted_by(each => (each.start, -each.end)) {
+  for done, span in spans {
+    invariant is_layout(kept, size)
+    invariant if losses.is_empty() { kept == spans[..done] and stay_apart(kept, convention) }
+    invariant if losses.is_empty() {
+      can_express(spans[..done], convention)
+    } else {
+      not can_express(spans, convention)
+    }
+
+    invariant every k in 0..done { kept.has(spans[k]) or is_reported(spans[k], losses) }
+
     if span.start == span.end {
       losses.push(Loss { span, cause: :empty })
     } else if kept.last() is some(previous) and span.start < previous.end {
@@ -58,7 +117,7 @@ pub fn encode_lossy<L: Equal + Copy + Owned>(
     }
   }
 
-  Encoded { tags: write_tags(kept, size, convention), losses }
+  (kept, losses)
 }
 
 fn are_twins<L: Equal + Owned>(first: Span<L>, second: Span<L>) -> Bool {
@@ -78,20 +137,37 @@ table mark_for(marks_start: Bool, marks_end: Bool) -> Mark {
   false | false => :inside
 }
 
-// The spans are in order, have items, and don't overlap.
 fn write_tags<L: Equal + Copy + Owned>(
   spans: [Span<L>],
   size: Size,
   convention: Convention,
 ) -> List<Tag<L>> {
+  proved require is_layout(spans, size)
+  claim result.size == size and all_possible(result, convention)
+  claim if stay_apart(spans, convention) { are_runs(spans, result) }
+
   var tags = List.filled(size, Tag<L>.outside)
   for k, span in spans {
+    invariant tags.size == size and are_written(spans, k, tags, convention)
+    invariant every i in 0..size { tags[i] is :outside or is_covered(i, spans) }
+
     marks_start = is_marked(convention.starts, k > 0 and are_twins(spans[k - 1], span))
     marks_end = is_marked(convention.ends, k + 1 < spans.size and are_twins(span, spans[k + 1]))
     for at in span.start..span.end {
+      invariant tags.size == size and are_written(spans, k, tags, convention)
+      invariant every i in 0..size { tags[i] is :outside or is_covered(i, spans) }
+      invariant every i in span.start..at { tags[i] == written_tag(spans, k, i, convention) }
+
       mark = mark_for(marks_start and at == span.start, marks_end and at == span.end - 1)
       tags[at] = :marked(mark, span.label)
     }
+  }
+
+  prove every k in 0..spans.size {
+    (every at in spans[k].start..spans[k].end { is_possible(tags, at, convention) })
+      and if stay_apart(spans, convention) { is_run(spans[k], tags) }
+  } by {
+    written_span_reads_back(spans, k, tags, convention)
   }
 
   tags

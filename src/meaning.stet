@@ -66,3 +66,34 @@ pub spec fn are_runs<L: Equal + Owned>(spans: [Span<L>], tags: [Tag<L>]) -> Bool
     and (every span in spans { is_run(span, tags) })
     and every at in 0..tags.size { tags[at] is :outside or is_covered(at, spans) }
 }
+
+// Whether the tags can keep each of these spans, which are in order, apart from the next.
+pub spec fn stay_apart<L: Equal + Owned>(spans: [Span<L>], convention: Convention) -> Bool {
+  convention != :io or every k in 1..spans.size {
+    spans[k - 1].end != spans[k].start or spans[k - 1].label != spans[k].label
+  }
+}
+
+// Whether tags can express both spans, whichever comes first.
+pub spec fn can_coexist<L: Equal + Owned>(a: Span<L>, b: Span<L>, convention: Convention) -> Bool {
+  if convention == :io and a.label == b.label {
+    a.end < b.start or b.end < a.start
+  } else {
+    a.end <= b.start or b.end <= a.start
+  }
+}
+
+// Whether tags can express all of these spans, which may be in any order.
+pub spec fn can_express<L: Equal + Owned>(spans: [Span<L>], convention: Convention) -> Bool {
+  (every span in spans { span.start < span.end }) and every k in 0..spans.size {
+    every j in 0..k { can_coexist(spans[j], spans[k], convention) }
+  }
+}
+
+pub spec fn are_in_range<L: Owned>(spans: [Span<L>], size: Int) -> Bool {
+  every span in spans { 0 <= span.start <= span.end <= size }
+}
+
+pub spec fn is_reported<L: Equal + Owned>(span: Span<L>, losses: [Loss<L>]) -> Bool {
+  any loss in losses { loss.span == span }
+}
