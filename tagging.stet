@@ -11,6 +11,7 @@ part src/encoding
 part src/repairing
 part src/divisions
 part src/carrying
+part src/proofs/runs
 part src/proofs/writing
 
 // The items from `start` up to, but not including, `end`.

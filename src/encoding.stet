@@ -65,7 +65,7 @@ pub fn encode_lossy<L: Equal + Copy + Owned>(
   Encoded { tags: write_tags(kept, size, convention), losses }
 }
 
-fn left_to_right<L: Copy + Owned>(spans: [Span<L>]) -> List<Span<L>> {
+internal fn left_to_right<L: Copy + Owned>(spans: [Span<L>]) -> List<Span<L>> {
   claim is_permutation(result, spans)
   claim every k in 0..result.size {
     every j in 0..k { result[j].start <= result[k].start }
