@@ -97,3 +97,22 @@ pub spec fn are_in_range<L: Owned>(spans: [Span<L>], size: Int) -> Bool {
 pub spec fn is_reported<L: Equal + Owned>(span: Span<L>, losses: [Loss<L>]) -> Bool {
   any loss in losses { loss.span == span }
 }
+
+// Whether the repairs are exactly the places where the tags differ, from left to right.
+pub spec fn lists_changes<L: Equal + Owned>(
+  repairs: [Repair<L>],
+  before: [Tag<L>],
+  after: [Tag<L>],
+) -> Bool {
+  before.size == after.size
+    and (every each in repairs {
+      0 <= each.at < before.size
+        and each.was == before[each.at]
+        and each.now == after[each.at]
+        and each.was != each.now
+    })
+    and (every k in 1..repairs.size { repairs[k - 1].at < repairs[k].at })
+    and every at in 0..before.size {
+      before[at] == after[at] or any each in repairs { each.at == at }
+    }
+}

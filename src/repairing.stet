@@ -26,6 +26,10 @@ pub fn repair<L: Equal + Copy + Owned>(
   convention: Convention,
   policy: Policy,
 ) -> Repaired<L> {
+  claim all_possible(result.tags, convention) and are_runs(result.spans, result.tags)
+  claim lists_changes(result.repairs, tags, result.tags)
+  claim if all_possible(tags, convention) { result.tags == tags }
+
   runs = read_runs(tags)
   settled = match policy {
     :keep => runs
@@ -34,6 +38,10 @@ pub fn repair<L: Equal + Copy + Owned>(
   }
 
   repaired = write_tags(settled, tags.size, convention)
+  prove if all_possible(tags, convention) { repaired == tags } by {
+    possible_runs_stay_apart(settled, tags, convention)
+    tags_are_unique(repaired, tags, settled, convention)
+  }
 
   // The spans are read again, since IO merges neighbors that a foreign mark had kept apart.
   Repaired { spans: read_runs(repaired), repairs: differences(tags, repaired), tags: repaired }
@@ -44,6 +52,10 @@ fn complete_runs<L: Equal + Copy + Owned>(
   tags: [Tag<L>],
   convention: Convention,
 ) -> List<Span<L>> {
+  proved require is_layout(runs, tags.size)
+  claim is_layout(result, tags.size)
+  claim if all_possible(tags, convention) { result == runs }
+
   runs.filter(
     run => not lacks_start(tags, run.start, convention)
       and not lacks_end(tags, run.end - 1, convention)
@@ -55,8 +67,15 @@ fn joined_runs<L: Equal + Copy + Owned>(
   tags: [Tag<L>],
   convention: Convention,
 ) -> List<Span<L>> {
+  proved require is_layout(runs, tags.size)
+  claim is_layout(result, tags.size)
+  claim if all_possible(tags, convention) { result == runs }
+
   var joined = List<Span<L>>()
-  for run in runs {
+  for done, run in runs {
+    invariant is_layout(joined, if done == 0 { 0 } else { runs[done - 1].end })
+    invariant if all_possible(tags, convention) { joined == runs[..done] }
+
     if joined.is_empty() or not is_only_relabeled(tags, run.start, convention) {
       joined.push(run)
       continue
@@ -85,9 +104,12 @@ fn is_only_relabeled<L: Equal + Owned>(
 
 fn differences<L: Equal + Copy + Owned>(before: [Tag<L>], after: [Tag<L>]) -> List<Repair<L>> {
   require before.size == after.size
+  claim lists_changes(result, before, after)
 
   var repairs = List<Repair<L>>()
   for at, was in before {
+    invariant lists_changes(repairs, before[..at], after[..at])
+
     if was != after[at] { repairs.push(Repair { at, was, now: after[at] }) }
   }
 
