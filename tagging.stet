@@ -11,7 +11,9 @@ part src/encoding
 part src/repairing
 part src/divisions
 part src/carrying
+part src/landings
 part src/proofs/runs
+part src/proofs/searching
 part src/proofs/writing
 
 // The items from `start` up to, but not including, `end`.

@@ -41,14 +41,36 @@ pub fn carry<L: Copy + Owned>(
   target: [Extent],
   edges: Edges,
 ) -> Carried<L> fails OutOfRange | OutOfOrder | Mismatch {
+  claim succeeds
+    == (are_in_range(spans, source.size)
+      and is_division(source)
+      and is_division(target)
+      and (edges != :refuse
+        or every span in spans { edges_match(material_of(span, source), target) }))
+
+  claim if succeeds {
+    result.spans.map(span => (span.start, span.end, span.label))
+      == spans.filter_map(span => landing(span, source, target, edges))
+  }
+
+  claim if succeeds {
+    lists_adjustments(result.adjustments, spans, source, target, edges)
+  }
+
   check_ranges(spans, source.size)
-  source_pieces = pieces_of(source, :source)
-  target_pieces = pieces_of(target, :target)
+  origin = Division(source, :source)
+  destination = Division(target, :target)
 
   var carried = List<Span<L>>(), adjustments = List<Adjustment>()
   for index, span in spans {
-    was = among(source_pieces, span.start, span.end)?.extent
-    (landed, is_match) = land(was, target_pieces, edges)
+    invariant edges != :refuse
+      or every k in 0..index { edges_match(material_of(spans[k], source), target) }
+    invariant carried.map(each => (each.start, each.end, each.label))
+      == spans[..index].filter_map(each => landing(each, source, target, edges))
+    invariant lists_adjustments(adjustments, spans[..index], source, target, edges)
+
+    was = locate(span, origin)
+    (landed, is_match) = land(was, destination, edges)
     if not is_match {
       if edges == :refuse { fail Mismatch { index, extent: was } }
       adjustments.push(Adjustment { index, was, now: landed?.extent })
@@ -63,9 +85,11 @@ pub fn carry<L: Copy + Owned>(
 }
 
 // Returns where a span's material lands, and whether its edges matched.
-fn land(material: Extent?, pieces: [Piece], edges: Edges) -> (Stretch?, Bool) {
+fn land(material: Extent?, target: Division, edges: Edges) -> (Stretch?, Bool) {
+  claim is_taken(result.0, material, target.items, edges)
+  claim result.1 == edges_match(material, target.items)
+
   extent = material else return (none, false)
-  widest = overlapping(pieces, extent)
-  if widest?.extent == extent { return (widest, true) }
-  (if edges == :shrink { contained(pieces, extent) } else { widest }, false)
+  widest = overlapping(extent, target)
+  (if edges == :shrink { contained(extent, target) } else { widest }, widest?.extent == extent)
 }

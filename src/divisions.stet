@@ -27,8 +27,13 @@ data Piece { at: Int, start: Int, end: Int }
 // Returns the items that have material. An empty one may claim any offset, as [SEP] claims 0..0.
 // The others may leave gaps, and may overlap, as the bytes of one character do.
 fn pieces_of(extents: [Extent], side: Side) -> List<Piece> fails OutOfOrder {
+  claim succeeds == is_division(extents)
+  claim if succeeds { are_pieces(result, extents) }
+
   var pieces = List<Piece>()
   for at, extent in extents {
+    invariant are_pieces(pieces, extents[..at]) and is_division(extents[..at])
+
     if extent.start == extent.end { continue }
 
     // The searches below are binary, and would miss a piece that's out of order.
@@ -40,6 +45,14 @@ fn pieces_of(extents: [Extent], side: Side) -> List<Piece> fails OutOfOrder {
   }
 
   pieces
+}
+
+// The items of a division, and the pieces among them.
+type Division { items: [Extent], pieces: List<Piece> }
+  claim are_pieces(@pieces, @items)
+
+fn Division.new(items: [Extent], side: Side) -> Division fails OutOfOrder {
+  Division { items, pieces: pieces_of(items, side) }
 }
 
 // A run of items that starts and ends with some material, and the extent of that run.
@@ -57,23 +70,33 @@ fn stretch_of(pieces: [Piece], low: Int, high: Int) -> Stretch? {
   }
 }
 
-// The pieces among the items from `start` up to `end`.
-fn among(pieces: [Piece], start: Int, end: Int) -> Stretch? {
-  low = pieces.partition_point(piece => piece.at < start)
-  high = pieces.partition_point(piece => piece.at < end)
-  stretch_of(pieces, low, high)
+// The extent of the span's pieces, or none if it has none.
+fn locate<L: Owned>(span: Span<L>, source: Division) -> Extent? {
+  proved require 0 <= span.start <= span.end <= source.items.size
+  claim result == material_of(span, source.items)
+
+  low = source.pieces.partition_point(piece => piece.at < span.start)
+  high = source.pieces.partition_point(piece => piece.at < span.end)
+  proof material_between(source.pieces, low, high, span, source.items)
+  stretch_of(source.pieces, low, high)?.extent
 }
 
 // The pieces that share some material with the extent.
-fn overlapping(pieces: [Piece], extent: Extent) -> Stretch? {
-  low = pieces.partition_point(piece => piece.end <= extent.start)
-  high = pieces.partition_point(piece => piece.start < extent.end)
-  stretch_of(pieces, low, high)
+fn overlapping(extent: Extent, target: Division) -> Stretch? {
+  claim is_taken(result, extent, target.items, :expand)
+
+  low = target.pieces.partition_point(piece => piece.end <= extent.start)
+  high = target.pieces.partition_point(piece => piece.start < extent.end)
+  proof taken_between(target.pieces, low, high, extent, target.items, :expand)
+  stretch_of(target.pieces, low, high)
 }
 
 // The pieces that lie wholly within the extent.
-fn contained(pieces: [Piece], extent: Extent) -> Stretch? {
-  low = pieces.partition_point(piece => piece.start < extent.start)
-  high = pieces.partition_point(piece => piece.end <= extent.end)
-  stretch_of(pieces, low, high)
+fn contained(extent: Extent, target: Division) -> Stretch? {
+  claim is_taken(result, extent, target.items, :shrink)
+
+  low = target.pieces.partition_point(piece => piece.start < extent.start)
+  high = target.pieces.partition_point(piece => piece.end <= extent.end)
+  proof taken_between(target.pieces, low, high, extent, target.items, :shrink)
+  stretch_of(target.pieces, low, high)
 }

@@ -1,0 +1,86 @@
+// Where a carried span should land, for the claims. These definitions look at every item, and share
+// nothing with the binary searches that they judge. They're never compiled.
+
+part of tagging
+
+pub spec fn has_material(item: Extent) -> Bool { item.start < item.end }
+
+// Whether no item is reversed, and those with material never go back.
+pub spec fn is_division(items: [Extent]) -> Bool {
+  (every item in items { item.start <= item.end }) and every k in 0..items.size {
+    every j in 0..k {
+      if has_material(items[j]) and has_material(items[k]) {
+        items[j].start <= items[k].start and items[j].end <= items[k].end
+      }
+    }
+  }
+}
+
+// From the start of the span's first item that has material, to the end of its last.
+pub spec fn material_of<L: Owned>(span: Span<L>, source: [Extent]) -> Extent? {
+  if not (0 <= span.start <= span.end <= source.size) { return none }
+  items = source[span.start..span.end]
+  first = try items.find_where(item => has_material(item))
+  last = try items.find_last_where(item => has_material(item))
+  Extent { start: items[first].start, end: items[last].end }
+}
+
+// Whether the policy takes a target item for a span that has this material.
+pub spec fn takes(edges: Edges, item: Extent, material: Extent) -> Bool {
+  has_material(item)
+    and if edges == :shrink {
+      material.start <= item.start and item.end <= material.end
+    } else {
+      item.start < material.end and material.start < item.end
+    }
+}
+
+// The positions of the first and the last item that the policy takes.
+pub spec fn taken(material: Extent?, target: [Extent], edges: Edges) -> (Int, Int)? {
+  extent = try material
+  first = try target.find_where(item => takes(edges, item, extent))
+  last = try target.find_last_where(item => takes(edges, item, extent))
+  (first, last)
+}
+
+pub spec fn taken_extent(material: Extent?, target: [Extent], edges: Edges) -> Extent? {
+  (first, last) = try taken(material, target, edges)
+  Extent { start: target[first].start, end: target[last].end }
+}
+
+// Whether the items that share the material start and end just where it does.
+pub spec fn edges_match(material: Extent?, target: [Extent]) -> Bool {
+  material is not none and taken_extent(material, target, :expand) == material
+}
+
+// The start, end and label that the span should have afterward, or none if it should be dropped.
+pub spec fn landing<L: Owned>(
+  span: Span<L>,
+  source: [Extent],
+  target: [Extent],
+  edges: Edges,
+) -> (Int, Int, L)? {
+  (first, last) = try taken(material_of(span, source), target, edges)
+  (first, last + 1, span.label)
+}
+
+// Whether the adjustments are those of exactly the spans whose edges don't match, in order.
+pub spec fn lists_adjustments<L: Owned>(
+  adjustments: [Adjustment],
+  spans: [Span<L>],
+  source: [Extent],
+  target: [Extent],
+  edges: Edges,
+) -> Bool {
+  (every each in adjustments {
+    0 <= each.index < spans.size
+      and each.was == material_of(spans[each.index], source)
+      and each.now == taken_extent(each.was, target, edges)
+      and not edges_match(each.was, target)
+  })
+    and (every k in 1..adjustments.size { adjustments[k - 1].index < adjustments[k].index })
+    and every index, span in spans {
+      edges_match(material_of(span, source), target)
+        or any each in adjustments { each.index == index }
+    }
+}
