@@ -3,6 +3,8 @@
 
 pub module
 
+must not panic
+
 part src/tags
 part src/conventions
 part src/meaning

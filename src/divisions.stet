@@ -22,7 +22,7 @@ OutOfOrder is Shown {
 }
 
 // An item that has some material, and its position among all the items.
-data Piece { at: Int, start: Int, end: Int }
+data Piece { at: Size, start: Int, end: Int }
 
 // Returns the items that have material. An empty one may claim any offset, as [SEP] claims 0..0.
 // The others may leave gaps, and may overlap, as the bytes of one character do.
@@ -60,6 +60,8 @@ data Stretch { start: Int, end: Int, extent: Extent }
 
 // Returns the stretch of `pieces[low..high]`, or none if that has no pieces.
 fn stretch_of(pieces: [Piece], low: Int, high: Int) -> Stretch? {
+  require low >= 0, high <= pieces.size
+
   if low >= high { return none }
   first = pieces[low]
   last = pieces[high - 1]
