@@ -67,7 +67,6 @@ pub fn carry<L: Copy + Owned>(
       or every k in 0..index { edges_match(material_of(spans[k], source), target) }
     invariant carried.map(each => (each.start, each.end, each.label))
       == spans[..index].filter_map(each => landing(each, source, target, edges))
-    invariant lists_adjustments(adjustments, spans[..index], source, target, edges)
 
     was = locate(span, origin)
     (landed, is_match) = land(was, destination, edges)

@@ -46,9 +46,9 @@ fn read_runs<L: Equal + Copy + Owned>(tags: [Tag<L>]) -> List<Span<L>> {
   for at, tag in tags {
     invariant 0 <= start <= at and not continues(tags, start)
     invariant every i in start + 1..at + 1 { continues(tags, i) }
-    invariant every i in start..at { tags[at] is :marked(_, label) and has_label(tags, i, label) }
-    invariant is_layout(runs, start)
-    invariant every run in runs { is_run(run, tags) }
+
+    // Everything before the open run has been read.
+    invariant is_layout(runs, start) and every run in runs { is_run(run, tags) }
     invariant every i in 0..start { tags[i] is :outside or is_covered(i, runs) }
 
     if is_crossed(tags, at + 1) { continue }

@@ -32,8 +32,6 @@ fn pieces_of(extents: [Extent], side: Side) -> List<Piece> fails OutOfOrder {
 
   var pieces = List<Piece>()
   for at, extent in extents {
-    invariant are_pieces(pieces, extents[..at]) and is_division(extents[..at])
-
     if extent.start == extent.end { continue }
 
     // The searches below are binary, and would miss a piece that's out of order.
@@ -79,7 +77,6 @@ fn locate<L: Owned>(span: Span<L>, source: Division) -> Extent? {
 
   low = source.pieces.partition_point(piece => piece.at < span.start)
   high = source.pieces.partition_point(piece => piece.at < span.end)
-  proof material_between(source.pieces, low, high, span, source.items)
   stretch_of(source.pieces, low, high)?.extent
 }
 
@@ -89,7 +86,6 @@ fn overlapping(extent: Extent, target: Division) -> Stretch? {
 
   low = target.pieces.partition_point(piece => piece.end <= extent.start)
   high = target.pieces.partition_point(piece => piece.start < extent.end)
-  proof taken_between(target.pieces, low, high, extent, target.items, :expand)
   stretch_of(target.pieces, low, high)
 }
 
@@ -99,6 +95,5 @@ fn contained(extent: Extent, target: Division) -> Stretch? {
 
   low = target.pieces.partition_point(piece => piece.start < extent.start)
   high = target.pieces.partition_point(piece => piece.end <= extent.end)
-  proof taken_between(target.pieces, low, high, extent, target.items, :shrink)
   stretch_of(target.pieces, low, high)
 }

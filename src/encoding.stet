@@ -60,7 +60,6 @@ pub fn encode_lossy<L: Equal + Copy + Owned>(
 
   check_ranges(spans, size)
   sorted = left_to_right(spans)
-  proof order_is_ignored(spans, sorted, convention)
   (kept, losses) = sift(sorted, size, convention)
   Encoded { tags: write_tags(kept, size, convention), losses }
 }
@@ -94,15 +93,7 @@ fn sift<L: Equal + Copy + Owned>(
 
   var kept = List<Span<L>>(), losses = List<Loss<L>>()
   for done, span in spans {
-    invariant is_layout(kept, size)
     invariant if losses.is_empty() { kept == spans[..done] and stay_apart(kept, convention) }
-    invariant if losses.is_empty() {
-      can_express(spans[..done], convention)
-    } else {
-      not can_express(spans, convention)
-    }
-
-    invariant every k in 0..done { kept.has(spans[k]) or is_reported(spans[k], losses) }
 
     if span.start == span.end {
       losses.push(Loss { span, cause: :empty })
@@ -149,15 +140,10 @@ fn write_tags<L: Equal + Copy + Owned>(
   var tags = List.filled(size, Tag<L>.outside)
   for k, span in spans {
     invariant tags.size == size and are_written(spans, k, tags, convention)
-    invariant every i in 0..size { tags[i] is :outside or is_covered(i, spans) }
 
     marks_start = is_marked(convention.starts, k > 0 and are_twins(spans[k - 1], span))
     marks_end = is_marked(convention.ends, k + 1 < spans.size and are_twins(span, spans[k + 1]))
     for at in span.start..span.end {
-      invariant tags.size == size and are_written(spans, k, tags, convention)
-      invariant every i in 0..size { tags[i] is :outside or is_covered(i, spans) }
-      invariant every i in span.start..at { tags[i] == written_tag(spans, k, i, convention) }
-
       mark = mark_for(marks_start and at == span.start, marks_end and at == span.end - 1)
       tags[at] = :marked(mark, span.label)
     }

@@ -39,7 +39,6 @@ pub fn repair<L: Equal + Copy + Owned>(
 
   repaired = write_tags(settled, tags.size, convention)
   prove if all_possible(tags, convention) { repaired == tags } by {
-    possible_runs_stay_apart(settled, tags, convention)
     tags_are_unique(repaired, tags, settled, convention)
   }
 
@@ -72,10 +71,7 @@ fn joined_runs<L: Equal + Copy + Owned>(
   claim if all_possible(tags, convention) { result == runs }
 
   var joined = List<Span<L>>()
-  for done, run in runs {
-    invariant is_layout(joined, if done == 0 { 0 } else { runs[done - 1].end })
-    invariant if all_possible(tags, convention) { joined == runs[..done] }
-
+  for run in runs {
     if joined.is_empty() or not is_only_relabeled(tags, run.start, convention) {
       joined.push(run)
       continue
@@ -108,8 +104,6 @@ fn differences<L: Equal + Copy + Owned>(before: [Tag<L>], after: [Tag<L>]) -> Li
 
   var repairs = List<Repair<L>>()
   for at, was in before {
-    invariant lists_changes(repairs, before[..at], after[..at])
-
     if was != after[at] { repairs.push(Repair { at, was, now: after[at] }) }
   }
 

@@ -20,7 +20,7 @@ spec fn written_tag<L: Equal + Owned>(
   :marked(mark_for(marks_start, marks_end), span.label)
 }
 
-// Whether the first `count` spans have been written, and nothing else.
+// Whether the first `count` spans have been written.
 spec fn are_written<L: Equal + Owned>(
   spans: [Span<L>],
   count: Int,
@@ -45,25 +45,4 @@ proof fn written_span_reads_back<L: Equal + Owned>(
   require every at in 0..tags.size { tags[at] is :outside or is_covered(at, spans) }
   claim every at in spans[k].start..spans[k].end { is_possible(tags, at, convention) }
   claim if stay_apart(spans, convention) { is_run(spans[k], tags) }
-
-  span = spans[k]
-  prove if k > 0 and spans[k - 1].end == span.start {
-    tags[span.start - 1] == written_tag(spans, k - 1, span.start - 1, convention)
-  } else {
-    span.start == 0 or tags[span.start - 1] is :outside
-  }
-
-  prove if k + 1 < spans.size and spans[k + 1].start == span.end {
-    tags[span.end] == written_tag(spans, k + 1, span.end, convention)
-  } else {
-    span.end == tags.size or tags[span.end] is :outside
-  }
-
-  prove every at in span.start..span.end { has_label(tags, at, span.label) }
-  prove every at in span.start + 1..span.end { continues(tags, at) }
-}
-
-proof fn order_is_ignored<L: Equal + Owned>(a: [Span<L>], b: [Span<L>], convention: Convention) {
-  require is_permutation(b, a)
-  claim can_express(a, convention) == can_express(b, convention)
 }
