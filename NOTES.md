@@ -15,3 +15,16 @@ SPEC.md is a short brief. These are the answers that were chosen where it's sile
 4. A repaired sequence is a possible one, every label that was changed is listed, and a possible sequence is left alone.
 5. Expanding loses nothing that the new division has of my span, shrinking takes in nothing from outside it, and refusing never moves an edge.
 6. Every span that was resized or dropped on its way to another division is listed.
+
+## Other rules
+- Every repair policy reads a foreign or needless mark for what it says about the span's edges, and rewrites it. So `S-PER` becomes `B-PER` in BIO, and `B-PER B-PER` becomes one span in IO.
+- A joined span has its first run's label, but its last run's in IOE2, where the end is the marked edge.
+- In IO, IOB1 and IOE1 a change of label starts a new span, so nothing is stray and the policies agree.
+- Where IO merges neighbors, there's one loss for each span after the first, and it names the span before it.
+- Encoding reports losses from left to right, and a span that's out of range before any loss.
+- A tag with no hyphen, such as `B`, has the empty label. `B-` and lower-case letters aren't tags.
+- A span's extent runs from its first item with material to its last, gaps included. Only those two edges are compared, so material that the target lacks in the middle is no mismatch.
+- A carried span never starts or ends on an empty item. One that has no material at all is a mismatch.
+- Where target items overlap, one that reaches across a span's edge is a mismatch, even if another stops just at that edge.
+- Carried spans stay in the order that they were given.
+- A label has to equal itself, so NaN isn't one.
