@@ -20,7 +20,8 @@ Adjustment is Shown {
   }
 }
 
-// The span at `index` in the caller's list was refused. `extent` is none if it has no material.
+// The span at `index` in the caller's list is the first that was refused. `extent` is its own, in
+// the source, or none if it has no material.
 pub data Mismatch { index: Int, extent: Extent? }
 
 Mismatch is Shown {
@@ -55,6 +56,10 @@ pub fn carry<L: Copy + Owned>(
 
   claim if succeeds {
     lists_adjustments(result.adjustments, spans, source, target, edges)
+  }
+
+  claim if fails Mismatch(first) {
+    edges == :refuse and is_first_mismatch(first, spans, source, target)
   }
 
   check_ranges(spans, source.size)

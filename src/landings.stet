@@ -84,3 +84,16 @@ pub spec fn lists_adjustments<L: Owned>(
         or any each in adjustments { each.index == index }
     }
 }
+
+// Whether this names the first span whose edges don't match, and has that span's own extent.
+pub spec fn is_first_mismatch<L: Owned>(
+  mismatch: Mismatch,
+  spans: [Span<L>],
+  source: [Extent],
+  target: [Extent],
+) -> Bool {
+  0 <= mismatch.index < spans.size
+    and mismatch.extent == material_of(spans[mismatch.index], source)
+    and not edges_match(mismatch.extent, target)
+    and every k in 0..mismatch.index { edges_match(material_of(spans[k], source), target) }
+}

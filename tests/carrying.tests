@@ -34,6 +34,14 @@ test "an edge inside a piece is expanded, shrunk or refused" {
   expect carry(spans, words, coarse, :refuse) fails Mismatch { index: 1, .. }
 }
 
+test "a refusal has the first mismatched span's own extent, and not where it would land" {
+  spans = [span(3, 4, "DOC"), span(2, 3, "POS"), span(0, 2, "PER")]
+  expect carry(spans, words, coarse, :refuse) fails Mismatch {
+    index: 1,
+    extent: some(Extent { start: 12, end: 14 }),
+  }
+}
+
 test "a span that shrinks to nothing is dropped and listed" {
   shrunk = carry([span(2, 3, "POS")], words, coarse, :shrink)
   expect shrunk.spans.is_empty()
@@ -119,7 +127,8 @@ fn expect_as_modeled(given: Span<Text>, source: [Extent], target: [Extent], edge
   touched = target.filter(item => units(item).any(unit => material.has(unit)))
   is_match = was is not none and hull(touched) == was
   if edges == :refuse and not is_match {
-    expect carry([given], source, target, edges) fails Mismatch { index: 0, .. }
+    expect carry([given], source, target, edges) fails Mismatch(refusal)
+      and refusal == Mismatch { index: 0, extent: was }
     return
   }
 
