@@ -41,6 +41,7 @@ OutOfRange is Shown {
 
 fn check_ranges<L: Owned>(spans: [Span<L>], size: Int) fails OutOfRange {
   claim succeeds == are_in_range(spans, size)
+  claim if fails first { is_first_out_of_range(first, spans, size) }
 
   for span in spans {
     if not (0 <= span.start <= span.end <= size) {

@@ -58,8 +58,21 @@ pub fn carry<L: Copy + Owned>(
     lists_adjustments(result.adjustments, spans, source, target, edges)
   }
 
+  // Bad input is reported before any mismatch: the spans first, then the source, then the target.
+  claim if fails OutOfRange(first) { is_first_out_of_range(first, spans, source.size) }
+  claim if fails OutOfOrder(first) {
+    are_in_range(spans, source.size) and match first.side {
+      :source => is_first_out_of_order(first, source)
+      :target => is_division(source) and is_first_out_of_order(first, target)
+    }
+  }
+
   claim if fails Mismatch(first) {
-    edges == :refuse and is_first_mismatch(first, spans, source, target)
+    edges == :refuse
+      and are_in_range(spans, source.size)
+      and is_division(source)
+      and is_division(target)
+      and is_first_mismatch(first, spans, source, target)
   }
 
   check_ranges(spans, source.size)

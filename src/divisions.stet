@@ -29,6 +29,7 @@ data Piece { at: Size, start: Int, end: Int }
 fn pieces_of(extents: [Extent], side: Side) -> List<Piece> fails OutOfOrder {
   claim succeeds == is_division(extents)
   claim if succeeds { are_pieces(result, extents) }
+  claim if fails first { first.side == side and is_first_out_of_order(first, extents) }
 
   var pieces = List<Piece>()
   for at, extent in extents {

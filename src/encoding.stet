@@ -32,6 +32,7 @@ pub fn encode<L: Equal + Copy + Owned>(
   claim succeeds == (are_in_range(spans, size) and can_express(spans, convention))
   claim if succeeds { result.size == size and all_possible(result, convention) }
   claim if succeeds { are_runs(left_to_right(spans), result) }
+  claim if fails OutOfRange(first) { is_first_out_of_range(first, spans, size) }
 
   Encoded { tags, losses } = encode_lossy(spans, size, convention)
   if losses.first() is some(loss) { fail loss }
@@ -46,6 +47,7 @@ pub fn encode_lossy<L: Equal + Copy + Owned>(
   convention: Convention,
 ) -> Encoded<L> fails OutOfRange {
   claim succeeds == are_in_range(spans, size)
+  claim if fails first { is_first_out_of_range(first, spans, size) }
   claim if succeeds {
     result.tags.size == size and all_possible(result.tags, convention)
   }

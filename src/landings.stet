@@ -16,6 +16,14 @@ pub spec fn is_division(items: [Extent]) -> Bool {
   }
 }
 
+// Whether this names the first item that keeps these from being a division.
+pub spec fn is_first_out_of_order(named: OutOfOrder, items: [Extent]) -> Bool {
+  0 <= named.at < items.size
+    and named.extent == items[named.at]
+    and is_division(items[..named.at])
+    and not is_division(items[..named.at + 1])
+}
+
 // From the start of the span's first item that has material, to the end of its last.
 pub spec fn material_of<L: Owned>(span: Span<L>, source: [Extent]) -> Extent? {
   if not (0 <= span.start <= span.end <= source.size) { return none }

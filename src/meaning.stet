@@ -94,6 +94,18 @@ pub spec fn are_in_range<L: Owned>(spans: [Span<L>], size: Int) -> Bool {
   every span in spans { 0 <= span.start <= span.end <= size }
 }
 
+// Whether this has the edges of the first span in the list that's out of range.
+pub spec fn is_first_out_of_range<L: Owned>(
+  named: OutOfRange,
+  spans: [Span<L>],
+  size: Int,
+) -> Bool {
+  spans.find_where(span => not (0 <= span.start <= span.end <= size)) is some(k)
+    and named.start == spans[k].start
+    and named.end == spans[k].end
+    and named.size == size
+}
+
 pub spec fn is_reported<L: Equal + Owned>(span: Span<L>, losses: [Loss<L>]) -> Bool {
   any loss in losses { loss.span == span }
 }

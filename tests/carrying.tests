@@ -95,6 +95,22 @@ test "bad input is refused under every policy" {
   expect carry([span(3, 5, "X")], words, pieces, edges) fails OutOfRange { size: 4, .. }
 }
 
+test "a bad span is named first, then a bad source, then a bad target, and then a mismatch" {
+  bad = extents([(0, 3), (0, 0), (4, 12), (2, 14), (9, 8)])
+  backward = Extent { start: 2, end: 14 }
+  spans = [span(0, 2, "PER")]
+  expect carry([spans[0], span(4, 6, "X"), span(-1, 0, "Y")], bad, bad, :refuse) fails OutOfRange {
+    start: 4,
+    end: 6,
+    size: 5,
+  }
+
+  expect carry(spans, bad, bad, :refuse) fails OutOfOrder(first)
+    and first == OutOfOrder { side: :source, at: 3, extent: backward }
+  expect carry(spans, words, bad, :refuse) fails OutOfOrder(first)
+    and first == OutOfOrder { side: :target, at: 3, extent: backward }
+}
+
 // Every division of the offsets 0 to 3 into at most three items, with gaps, overlaps and empty
 // items.
 fn all_divisions() -> List<List<Extent>> {

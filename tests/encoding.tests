@@ -61,6 +61,12 @@ test "a span that's out of range is refused, even by the lossy call" {
   expect encode_lossy(spans, 3, :bio) fails OutOfRange { size: 3, .. }
 }
 
+test "the first listed span that's out of range is named, before any loss" {
+  spans = [span(0, 0, "A"), span(2, 5, "B"), span(-1, 1, "C")]
+  expect encode(spans, 3, :bio) fails OutOfRange { start: 2, end: 5, size: 3 }
+  expect encode_lossy(spans, 3, :bio) fails OutOfRange { start: 2, end: 5, size: 3 }
+}
+
 type Position = Int where 0 <= it <= 8
 
 test "every span comes back or is reported" (
