@@ -1,5 +1,5 @@
 import tagging { Convention, Policy, Span, Tag, decode, repair }
-import ./helpers { Kind, all_sequences, span, tags }
+import ./helpers { Kind, all_sequences, model_tags, span, tags }
 
 fn repaired(line: Str, convention: Convention, policy: Policy) -> Text {
   repair(tags(line), convention, policy).tags.map(tag => "{tag}").join(" ")
@@ -17,6 +17,18 @@ test "one wrong label in the middle of a span" {
   expect repaired(line, :bioes, :keep) == "S-PER S-LOC S-PER"
   expect repaired(line, :bioes, :drop) == "O O O"
   expect repaired(line, :bioes, :join) == "B-PER I-PER E-PER"
+}
+
+test "a joined span has the label of its marked edge, however long the other runs are" {
+  expect repair(tags("B-PER I-LOC E-LOC"), :bioes, :join).spans == [span(0, 3, "PER")]
+  expect repair(tags("I-PER I-LOC I-LOC I-ORG"), :bioes, :join).spans == [span(0, 4, "PER")]
+  expect repair(tags("B-PER I-LOC I-LOC"), :bio, :join).spans == [span(0, 3, "PER")]
+  expect repair(tags("I-LOC I-LOC I-ORG E-PER"), :ioe2, :join).spans == [span(0, 4, "PER")]
+}
+
+test "a change of label is no fault where it's how one span follows another" {
+  convention = each(Convention.io, :iob1, :ioe1)
+  expect repaired("I-PER I-LOC", convention, each(Policy.all)) == "I-PER I-LOC"
 }
 
 test "a finished span takes in no stray" {
@@ -107,5 +119,59 @@ test "BIO is repaired as a plain reader would" {
   for sequence in all_sequences(5) {
     if sequence.any(tag => tag is :marked(:end | :single, _)) { continue }
     expect repair(sequence, :bio, policy).spans == model_bio_spans(sequence, policy)
+  }
+}
+
+// A span that's being read, and whether its first and last tags mark its edges.
+data Reading { span: Span<Kind>, is_begun: Bool, is_ended: Bool }
+
+// Reads any convention from left to right, and returns the spans that the policy leaves.
+fn model_spans(sequence: [Tag<Kind>], convention: Convention, policy: Policy) -> List<Span<Kind>> {
+  needs_begin = convention is :bio | :bioes
+  needs_end = convention is :ioe2 | :bioes
+  ignores_labels = policy == :join and (needs_begin or needs_end)
+
+  var readings = List<Reading>()
+  for at, tag in sequence {
+    :marked(mark, label) = tag else continue
+    is_begun = mark is :begin | :single
+    is_ended = mark is :end | :single
+    if readings.last() is some(open)
+        and open.span.end == at
+        and not open.is_ended
+        and not is_begun
+        and (open.span.label == label or ignores_labels) {
+      edit reading = readings[readings.size - 1]
+      reading.span.end += 1
+      reading.is_ended = is_ended
+      if convention == :ioe2 { reading.span.label = label }
+    } else {
+      readings.push(Reading { span: Span { start: at, end: at + 1, label }, is_begun, is_ended })
+    }
+  }
+
+  if policy == :drop and needs_begin { readings.retain(reading => reading.is_begun) }
+  if policy == :drop and needs_end { readings.retain(reading => reading.is_ended) }
+  readings.map(reading => reading.span)
+}
+
+fn expect_as_modeled(sequence: [Tag<Kind>], convention: Convention, policy: Policy) {
+  spans = model_spans(sequence, convention, policy)
+  outcome = repair(sequence, convention, policy)
+  expect outcome.tags == model_tags(spans, sequence.size, convention)
+
+  // IO merges the neighbors that share a label.
+  if convention != :io { expect outcome.spans == spans }
+}
+
+test "every short sequence is repaired as a plain reader would, under every convention" {
+  convention = each(Convention.all)
+  policy = each(Policy.all)
+  for sequence in all_sequences(each(0..=5)) { expect_as_modeled(sequence, convention, policy) }
+}
+
+test "longer sequences are repaired as a plain reader would" (sequence: List<Tag<Kind>>) {
+  for convention in Convention.all {
+    for policy in Policy.all { expect_as_modeled(sequence, convention, policy) }
   }
 }
