@@ -11,9 +11,11 @@ part src/meaning
 part src/decoding
 part src/encoding
 part src/repairing
+part src/policies
 part src/divisions
 part src/carrying
 part src/landings
+part src/proofs/grouping
 part src/proofs/runs
 part src/proofs/searching
 part src/proofs/writing

@@ -138,6 +138,7 @@ fn write_tags<L: Equal + Copy + Owned>(
   proved require is_layout(spans, size)
   claim result.size == size and all_possible(result, convention)
   claim if stay_apart(spans, convention) { are_runs(spans, result) }
+  claim labels_items(spans, result)
 
   var tags = List.filled(size, Tag<L>.outside)
   for k, span in spans {

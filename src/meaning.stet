@@ -67,6 +67,13 @@ pub spec fn are_runs<L: Equal + Owned>(spans: [Span<L>], tags: [Tag<L>]) -> Bool
     and every at in 0..tags.size { tags[at] is :outside or is_covered(at, spans) }
 }
 
+// Whether each span's items have its label, and all the other items are outside.
+pub spec fn labels_items<L: Equal + Owned>(spans: [Span<L>], tags: [Tag<L>]) -> Bool {
+  (every span in spans {
+    every at in span.start..span.end { has_label(tags, at, span.label) }
+  }) and every at in 0..tags.size { tags[at] is :outside or is_covered(at, spans) }
+}
+
 // Whether the tags can keep each of these spans, which are in order, apart from the next.
 pub spec fn stay_apart<L: Equal + Owned>(spans: [Span<L>], convention: Convention) -> Bool {
   convention != :io or every k in 1..spans.size {

@@ -27,10 +27,12 @@ pub fn repair<L: Equal + Copy + Owned>(
   policy: Policy,
 ) -> Repaired<L> {
   claim all_possible(result.tags, convention) and are_runs(result.spans, result.tags)
+  claim are_survivors(result.spans, tags, convention, policy)
   claim lists_changes(result.repairs, tags, result.tags)
   claim if all_possible(tags, convention) { result.tags == tags }
 
   runs = read_runs(tags)
+  proof runs_are_settled(runs, tags, convention)
   settled = match policy {
     :keep => runs
     :drop => complete_runs(runs, tags, convention)
@@ -43,7 +45,9 @@ pub fn repair<L: Equal + Copy + Owned>(
   }
 
   // The spans are read again, since IO merges neighbors that a foreign mark had kept apart.
-  Repaired { spans: read_runs(repaired), repairs: differences(tags, repaired), tags: repaired }
+  spans = read_runs(repaired)
+  proof settled_spans_survive(settled, spans, repaired, tags, convention, policy)
+  Repaired { spans, repairs: differences(tags, repaired), tags: repaired }
 }
 
 fn complete_runs<L: Equal + Copy + Owned>(
@@ -51,10 +55,12 @@ fn complete_runs<L: Equal + Copy + Owned>(
   tags: [Tag<L>],
   convention: Convention,
 ) -> List<Span<L>> {
-  proved require is_layout(runs, tags.size)
+  proved require are_runs(runs, tags)
   claim is_layout(result, tags.size)
   claim if all_possible(tags, convention) { result == runs }
+  claim are_settled(result, tags, convention, :drop)
 
+  proof runs_are_settled(runs, tags, convention)
   runs.filter(
     run => not lacks_start(tags, run.start, convention)
       and not lacks_end(tags, run.end - 1, convention)
@@ -66,12 +72,18 @@ fn joined_runs<L: Equal + Copy + Owned>(
   tags: [Tag<L>],
   convention: Convention,
 ) -> List<Span<L>> {
-  proved require is_layout(runs, tags.size)
+  proved require are_runs(runs, tags)
   claim is_layout(result, tags.size)
   claim if all_possible(tags, convention) { result == runs }
+  claim are_settled(result, tags, convention, :join)
 
   var joined = List<Span<L>>()
-  for run in runs {
+  for done, run in runs {
+    spec reached = if done == 0 { 0 } else { runs[done - 1].end }
+
+    invariant if convention == :io { joined == runs[..done] }
+    invariant are_joined_up_to(reached, joined, tags, convention)
+
     if joined.is_empty() or not is_only_relabeled(tags, run.start, convention) {
       joined.push(run)
       continue
@@ -82,6 +94,10 @@ fn joined_runs<L: Equal + Copy + Owned>(
 
     // The label comes from the edge that the convention marks, and in IOE2 that's the end.
     if convention.starts != :everywhere { previous.label = run.label }
+  }
+
+  prove if convention != :io { are_survivors(joined, tags, convention, :join) } by {
+    no_group_is_missed(joined, tags, convention, :join)
   }
 
   joined
