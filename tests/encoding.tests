@@ -1,4 +1,4 @@
-import tagging { Convention, Loss, OutOfRange, Span, decode, encode, encode_lossy }
+import tagging { Convention, Encoded, Loss, OutOfRange, Span, decode, encode, encode_lossy }
 import ./helpers { Kind, all_layouts, has_twins, model_tags, span, tags }
 
 test "each convention tags the same three spans" {
@@ -54,6 +54,22 @@ test "no convention can express a repeated span or an empty one" {
   expect encode([span(1, 1, "PER")], 1, convention) fails Loss { cause: :empty, .. }
 }
 
+test "the strict call fails with the leftmost loss" {
+  spans = [span(4, 4, "A"), span(2, 4, "B"), span(1, 3, "C"), span(0, 1, "C")]
+  expect encode(spans, 4, :bio) fails Loss(loss)
+    and loss == Loss { span: spans[1], cause: :overlaps(spans[2]) }
+  expect encode(spans, 4, :io) fails Loss(loss)
+    and loss == Loss { span: spans[2], cause: :merges_with(spans[3]) }
+}
+
+test "a span that's left out costs no other span its tags" {
+  spans = [span(0, 2, "A"), span(1, 3, "B"), span(3, 3, "B"), span(3, 4, "B"), span(2, 3, "C")]
+  encoded = encode_lossy(spans, 4, :io)
+  expect encoded.tags == tags("I-A I-A I-C I-B")
+  expect encoded.losses
+    == [Loss { span: spans[1], cause: :overlaps(spans[0]) }, Loss { span: spans[2], cause: :empty }]
+}
+
 test "a span that's out of range is refused, even by the lossy call" {
   (start, end) = each((-1, 1), (2, 4), (2, 1), (4, 4), (0, Int.min_value()), (0, Int.max_value()))
   spans = [span(0, 1, "PER"), span(start, end, "PER")]
@@ -100,6 +116,70 @@ test "every span comes back or is reported" (
   } else {
     expect encode(spans, 8, convention) fails Loss { .. }
   }
+}
+
+// Goes through every possible extent from left to right, and hands out the items one by one.
+fn model_encoding(spans: [Span<Kind>], size: Int, convention: Convention) -> Encoded<Kind> {
+  var owners = Map<Int, Span<Kind>>(), losses = List<Loss<Kind>>()
+  for start in 0..=size {
+    for end in reverse start..=size {
+      for given in spans.filter(each => each.start == start and each.end == end) {
+        items = List.filled_by(end - start, step => start + step)
+        if items.is_empty() {
+          losses.push(Loss { span: given, cause: :empty })
+        } else if items.first_where(at => owners.has(at)) is some(at) {
+          losses.push(Loss { span: given, cause: :overlaps(owners[at]) })
+        } else {
+          if convention == :io
+              and owners.get(start - 1) is some(before)
+              and before.label == given.label {
+            losses.push(Loss { span: given, cause: :merges_with(before) })
+          }
+
+          for at in items { owners[at] = given }
+        }
+      }
+    }
+  }
+
+  var tagged = owners.values()
+  tagged.dedup()
+  Encoded { tags: model_tags(tagged, size, convention), losses }
+}
+
+fn expect_as_modeled(spans: [Span<Kind>], size: Size, convention: Convention) {
+  expected = model_encoding(spans, size, convention)
+  expect encode_lossy(spans, size, convention) == expected
+  if expected.losses.first() is some(first) {
+    expect encode(spans, size, convention) fails Loss(loss) and loss == first
+  } else {
+    expect encode(spans, size, convention) == expected.tags
+  }
+}
+
+// Every list of `count` spans over `size` items, including empty, repeated and overlapping ones.
+fn all_span_lists(count: Int, size: Int) -> List<List<Span<Kind>>> {
+  if count == 0 { return [[]] }
+  var choices = List<Span<Kind>>()
+  for start in 0..=size {
+    for end in start..=size {
+      for label in Kind.all { choices.push(Span { start, end, label }) }
+    }
+  }
+
+  all_span_lists(count - 1, size).flat_map(before => choices.map(last => before + [last]))
+}
+
+test "every short list of spans has the tags and the losses that a plain writer gives it" {
+  convention = each(Convention.all)
+  for spans in all_span_lists(each(0..=3), 4) { expect_as_modeled(spans, 4, convention) }
+}
+
+test "longer lists have the tags and the losses that a plain writer gives them" (
+  drawn: List<(Position, Position, Kind)>,
+) {
+  spans = drawn.map(((a, b, label)) => Span { start: min(a, b), end: max(a, b), label })
+  for convention in Convention.all { expect_as_modeled(spans, 8, convention) }
 }
 
 test "a label may be a literal, a number or a tuple" {

@@ -13,6 +13,14 @@ test "many strays are repaired" {
   expect repair(tags, :bioes, each(Policy.all)).repairs.size == size
 }
 
+test "of many spans with one extent, the first is kept, and the others are listed in order" {
+  spans = List.filled_by(size, at => Span { start: at % 2, end: at % 2 + 1, label: at })
+  encoded = encode_lossy(spans, 2, :bio)
+  expect encoded.tags == [:marked(:begin, 0), :marked(:begin, 1)]
+  expect encoded.losses.map(loss => loss.span)
+    == spans[2..].filter(span => span.start == 0) + spans[2..].filter(span => span.start == 1)
+}
+
 test "many long, nested spans are reported and carried" {
   spans = List.filled_by(size, at => Span { start: at, end: size, label: 7 })
   expect encode_lossy(spans, size, :bio).losses.size == size - 1
