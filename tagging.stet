@@ -10,6 +10,7 @@ part src/conventions
 part src/meaning
 part src/decoding
 part src/encoding
+part src/losses
 part src/repairing
 part src/policies
 part src/divisions

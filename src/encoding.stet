@@ -33,6 +33,9 @@ pub fn encode<L: Equal + Copy + Owned>(
   claim if succeeds { result.size == size and all_possible(result, convention) }
   claim if succeeds { are_runs(left_to_right(spans), result) }
   claim if fails OutOfRange(first) { is_first_out_of_range(first, spans, size) }
+  claim if fails Loss(first) {
+    are_in_range(spans, size) and losses_of(left_to_right(spans), convention).first() == first
+  }
 
   Encoded { tags, losses } = encode_lossy(spans, size, convention)
   if losses.first() is some(loss) { fail loss }
@@ -60,6 +63,11 @@ pub fn encode_lossy<L: Equal + Copy + Owned>(
     }
   }
 
+  // Just which spans are listed and why, and which get tags.
+  claim if succeeds { result.losses == losses_of(left_to_right(spans), convention) }
+  claim if succeeds { labels_items(tagged_of(left_to_right(spans)), result.tags) }
+  claim if succeeds and convention != :io { are_runs(tagged_of(left_to_right(spans)), result.tags) }
+
   check_ranges(spans, size)
   sorted = left_to_right(spans)
   (kept, losses) = sift(sorted, size, convention)
@@ -71,6 +79,9 @@ internal fn left_to_right<L: Copy + Owned>(spans: [Span<L>]) -> List<Span<L>> {
   claim every k in 0..result.size {
     every j in 0..k { result[j].start <= result[k].start }
   }
+
+  claim result.sorted((a, b) => goes_first(a, b))
+  claim keeps_ties(result, spans, (a, b) => goes_first(a, b))
 
   var sorted = copy spans
   sorted.sort_with((a, b) => a.start < b.start or (a.start == b.start and a.end > b.end))
@@ -92,10 +103,12 @@ fn sift<L: Equal + Copy + Owned>(
   claim result.1.is_empty() == can_express(spans, convention)
   claim if result.1.is_empty() { result.0 == spans and stay_apart(spans, convention) }
   claim every span in spans { result.0.has(span) or is_reported(span, result.1) }
+  claim result.0 == tagged_of(spans) and result.1 == losses_of(spans, convention)
 
   var kept = List<Span<L>>(), losses = List<Loss<L>>()
   for done, span in spans {
     invariant if losses.is_empty() { kept == spans[..done] and stay_apart(kept, convention) }
+    invariant kept == tagged_of(spans[..done]) and losses == losses_of(spans[..done], convention)
 
     if span.start == span.end {
       losses.push(Loss { span, cause: :empty })

@@ -1,0 +1,46 @@
+// Which spans an encoding should tag and list, for the claims. These definitions look at every
+// earlier span, and share nothing with the code that they judge. They're never compiled.
+
+part of tagging
+
+// Whether `a` has its turn before `b`, wherever they stand in the caller's list.
+pub spec fn goes_first<L: Owned>(a: Span<L>, b: Span<L>) -> Bool {
+  if a.start == b.start { a.end - a.start > b.end - b.start } else { a.start < b.start }
+}
+
+pub spec fn share_an_item<L: Owned>(a: Span<L>, b: Span<L>) -> Bool {
+  max(a.start, b.start) < min(a.end, b.end)
+}
+
+// The spans that get tags when these take turns: each that has items, and finds all of them free.
+pub spec fn tagged_of<L: Owned>(turns: [Span<L>]) -> [Span<L>] {
+  span = turns.last() else return []
+  tagged = tagged_of(turns[..turns.size - 1])
+  is_free = every other in tagged { not share_an_item(other, span) }
+  if span.start < span.end and is_free { tagged + [span] } else { tagged }
+}
+
+// Why the span is lost, if it has its turn after these have got their tags. It's none if it isn't.
+pub spec fn cause_of<L: Equal + Owned>(
+  span: Span<L>,
+  tagged: [Span<L>],
+  convention: Convention,
+) -> Cause<L>? {
+  if span.start == span.end { return :empty }
+  if tagged.find_where(other => share_an_item(other, span)) is some(k) {
+    return :overlaps(tagged[k])
+  }
+
+  if convention != :io { return none }
+  k = try tagged.find_where(other => other.end == span.start and other.label == span.label)
+  :merges_with(tagged[k])
+}
+
+// The losses when these spans take turns.
+pub spec fn losses_of<L: Equal + Owned>(turns: [Span<L>], convention: Convention) -> [Loss<L>] {
+  span = turns.last() else return []
+  earlier = turns[..turns.size - 1]
+  losses = losses_of(earlier, convention)
+  cause = cause_of(span, tagged_of(earlier), convention) else return losses
+  losses + [Loss { span, cause }]
+}
