@@ -19,6 +19,7 @@ part src/landings
 part src/proofs/grouping
 part src/proofs/runs
 part src/proofs/searching
+part src/proofs/sifting
 part src/proofs/writing
 
 // The items from `start` up to, but not including, `end`.

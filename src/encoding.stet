@@ -63,6 +63,15 @@ pub fn encode_lossy<L: Equal + Copy + Owned>(
     }
   }
 
+  // No loss is made up, and none is left out, even in IO.
+  claim if succeeds {
+    every loss in result.losses { is_real(loss, spans, result.tags, convention) }
+  }
+
+  claim if succeeds {
+    every span in spans { is_accounted_for(span, result.tags, result.losses) }
+  }
+
   // Just which spans are listed and why, and which get tags.
   claim if succeeds { result.losses == losses_of(left_to_right(spans), convention) }
   claim if succeeds { labels_items(tagged_of(left_to_right(spans)), result.tags) }
@@ -71,7 +80,9 @@ pub fn encode_lossy<L: Equal + Copy + Owned>(
   check_ranges(spans, size)
   sorted = left_to_right(spans)
   (kept, losses) = sift(sorted, size, convention)
-  Encoded { tags: write_tags(kept, size, convention), losses }
+  tags = write_tags(kept, size, convention)
+  proof if convention == :io { io_spans_are_accounted_for(kept, tags, losses) }
+  Encoded { tags, losses }
 }
 
 internal fn left_to_right<L: Copy + Owned>(spans: [Span<L>]) -> List<Span<L>> {
@@ -103,6 +114,9 @@ fn sift<L: Equal + Copy + Owned>(
   claim result.1.is_empty() == can_express(spans, convention)
   claim if result.1.is_empty() { result.0 == spans and stay_apart(spans, convention) }
   claim every span in spans { result.0.has(span) or is_reported(span, result.1) }
+  claim every loss in result.1 { has_grounds(loss, spans, result.0, convention) }
+  claim every span in result.0 { spans.has(span) }
+  claim if convention == :io { are_merges_listed(result.0, result.1) }
   claim result.0 == tagged_of(spans) and result.1 == losses_of(spans, convention)
 
   var kept = List<Span<L>>(), losses = List<Loss<L>>()
@@ -110,6 +124,7 @@ fn sift<L: Equal + Copy + Owned>(
     invariant if losses.is_empty() { kept == spans[..done] and stay_apart(kept, convention) }
     invariant kept == tagged_of(spans[..done]) and losses == losses_of(spans[..done], convention)
 
+    proof only_the_last_can_clash(span, kept, size, convention)
     if span.start == span.end {
       losses.push(Loss { span, cause: :empty })
     } else if kept.last() is some(previous) and span.start < previous.end {

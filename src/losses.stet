@@ -44,3 +44,38 @@ pub spec fn losses_of<L: Equal + Owned>(turns: [Span<L>], convention: Convention
   cause = cause_of(span, tagged_of(earlier), convention) else return losses
   losses + [Loss { span, cause }]
 }
+
+// The rest says what a loss means for the tags, without looking at the rule above.
+
+// Whether the loss is about a span that was given, and the tags bear out its cause.
+pub spec fn is_real<L: Equal + Owned>(
+  loss: Loss<L>,
+  spans: [Span<L>],
+  tags: [Tag<L>],
+  convention: Convention,
+) -> Bool {
+  span = loss.span
+  spans.has(span) and match loss.cause {
+    :empty => span.start == span.end
+    :overlaps(other) => spans.has(other)
+      and share_an_item(other, span)
+      and (every at in other.start..other.end { has_label(tags, at, other.label) })
+      and (convention == :io or is_run(other, tags))
+    :merges_with(other) => convention == :io
+      and spans.has(other)
+      and other.end == span.start
+      and other.label == span.label
+      and continues(tags, span.start)
+      and every at in other.start..span.end { has_label(tags, at, span.label) }
+  }
+}
+
+// Whether the tags mark just this span, or it's listed, or a listed span merged into it.
+pub spec fn is_accounted_for<L: Equal + Owned>(
+  span: Span<L>,
+  tags: [Tag<L>],
+  losses: [Loss<L>],
+) -> Bool {
+  (span.start < span.end and is_run(span, tags))
+    or any loss in losses { loss.span == span or loss.cause == :merges_with(span) }
+}
