@@ -1,6 +1,7 @@
 // Laws about several calls. This file is only here for its proofs, and users can't import it.
 import ./tagging {
-  Convention, Edges, Extent, Span, can_express, carry, decode, encode, is_layout, material_of,
+  Convention, Edges, Extent, Span, can_express, carry, decode, encode, encode_lossy, is_layout,
+  material_of,
 }
 
 // Spans that are in order and don't overlap come back exactly. Only IO asks anything more of them.
@@ -21,6 +22,25 @@ pub proof fn nothing_is_lost_silently(spans: [Span<Text>], size: Size, conventio
 
   if encode(spans, size, convention) returns tags {
     tagging.runs_are_unique(decode(tags, convention), tagging.left_to_right(spans), tags)
+  }
+}
+
+// There's one loss for each span fewer that comes back. So a span that's given twice can't be lost
+// behind its copy, and no loss is listed twice, or for nothing.
+pub proof fn losses_add_up(spans: [Span<Text>], size: Size, convention: Convention) {
+  claim if encode_lossy(spans, size, convention) returns encoded {
+    decode(encoded.tags, convention).size + encoded.losses.size == spans.size
+  }
+
+  if encode_lossy(spans, size, convention) returns encoded {
+    turns = tagging.left_to_right(spans)
+    tagging.each_turn_counts_once(turns, size, convention)
+    tagging.each_start_opens_a_run(
+      tagging.tagged_of(turns),
+      decode(encoded.tags, convention),
+      encoded.tags,
+      convention,
+    )
   }
 }
 

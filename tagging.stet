@@ -16,6 +16,7 @@ part src/policies
 part src/divisions
 part src/carrying
 part src/landings
+part src/proofs/counting
 part src/proofs/grouping
 part src/proofs/runs
 part src/proofs/searching
