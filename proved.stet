@@ -1,7 +1,7 @@
 // Laws about several calls. This file is only here for its proofs, and users can't import it.
 import ./tagging {
-  Convention, Edges, Extent, Span, can_express, carry, decode, encode, encode_lossy, is_layout,
-  material_of,
+  Convention, Edges, Extent, Policy, Span, Tag, can_express, carry, decode, encode, encode_lossy,
+  is_layout, material_of, repair,
 }
 
 // Spans that are in order and don't overlap come back exactly. Only IO asks anything more of them.
@@ -41,6 +41,52 @@ pub proof fn losses_add_up(spans: [Span<Text>], size: Size, convention: Conventi
       encoded.tags,
       convention,
     )
+  }
+}
+
+// The harms of repairing.
+
+// No policy puts an item in a span. Only `:drop` takes one out, and only `:join` relabels one.
+pub proof fn repairs_invent_nothing(
+  tags: [Tag<Text>],
+  convention: Convention,
+  policy: Policy,
+  at: Int,
+) {
+  require 0 <= at < tags.size
+  claim match (tags[at], repair(tags, convention, policy).tags[at]) {
+    (:outside, now) => now == :outside
+    (:marked(_, _), :outside) => policy == :drop
+    (:marked(_, was), :marked(_, now)) => was == now or policy == :join
+  }
+
+  spans = repair(tags, convention, policy).spans
+  if spans.first_where(span => span.start <= at < span.end) is some(span) {
+    tagging.group_has_one_label(span, tags, convention, policy)
+  } else if tagging.group_at(tags, at, convention, policy) is some(group) {
+    prove not spans.has(group)
+  }
+}
+
+// A span whose own tags are all possible keeps its items and its label, whatever is wrong around
+// it.
+pub proof fn good_spans_keep_their_items(
+  tags: [Tag<Text>],
+  convention: Convention,
+  policy: Policy,
+  span: Span<Text>,
+) {
+  require 0 <= span.start < span.end <= tags.size, tagging.is_run(span, tags)
+  require every at in span.start..span.end { tagging.is_possible(tags, at, convention) }
+  claim any kept in repair(tags, convention, policy).spans {
+    kept.label == span.label and kept.start <= span.start and span.end <= kept.end
+  }
+
+  if tagging.group_at(tags, span.start, convention, policy) is some(group) {
+    tagging.group_has_one_label(group, tags, convention, policy)
+    prove span.end <= group.end
+    prove group.label == span.label
+    prove tagging.survives(group, tags, convention, policy)
   }
 }
 

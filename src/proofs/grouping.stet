@@ -98,3 +98,83 @@ proof fn settled_spans_survive<L: Equal + Owned>(
 spec fn label_at<L: Owned>(tags: [Tag<L>], at: Int) -> L? {
   if 0 <= at < tags.size and tags[at] is :marked(_, label) { label } else { none }
 }
+
+// The group that holds the item at `at`, or none if that's outside.
+internal spec fn group_at<L: Equal + Owned>(
+  tags: [Tag<L>],
+  at: Int,
+  convention: Convention,
+  policy: Policy,
+) -> Span<L>? {
+  require 0 <= at < tags.size <= Int.max_value()
+  claim (result is none) == (tags[at] is :outside)
+  claim if result is some(group) {
+    group.start <= at < group.end and is_group(group, tags, convention, policy)
+  }
+
+  if tags[at] is :outside { return none }
+  start = group_start(tags, at, convention, policy)
+  end = group_end(tags, at + 1, convention, policy)
+  Span { start, end, label: try label_at(tags, if convention == :ioe2 { end - 1 } else { start }) }
+}
+
+spec fn group_start<L: Equal + Owned>(
+  tags: [Tag<L>],
+  at: Int,
+  convention: Convention,
+  policy: Policy,
+) -> Int {
+  require at >= 0
+  decreases at
+  claim 0 <= result <= at and not holds_on(tags, result, convention, policy)
+  claim every i in result + 1..at + 1 { holds_on(tags, i, convention, policy) }
+
+  if holds_on(tags, at, convention, policy) {
+    group_start(tags, at - 1, convention, policy)
+  } else {
+    at
+  }
+}
+
+spec fn group_end<L: Equal + Owned>(
+  tags: [Tag<L>],
+  at: Int,
+  convention: Convention,
+  policy: Policy,
+) -> Int {
+  require at <= tags.size
+  decreases tags.size - at
+  claim at <= result <= tags.size and not holds_on(tags, result, convention, policy)
+  claim every i in at..result { holds_on(tags, i, convention, policy) }
+
+  if holds_on(tags, at, convention, policy) {
+    group_end(tags, at + 1, convention, policy)
+  } else {
+    at
+  }
+}
+
+// Unless the policy joins them, a group's items all have its label.
+internal proof fn group_has_one_label<L: Equal + Owned>(
+  group: Span<L>,
+  tags: [Tag<L>],
+  convention: Convention,
+  policy: Policy,
+) {
+  require is_group(group, tags, convention, policy)
+  claim every at in group.start..group.end { tags[at] is not :outside }
+
+  spec is_joined = policy == :join and convention is :bio | :ioe2 | :bioes
+  claim is_joined or every at in group.start..group.end { has_label(tags, at, group.label) }
+
+  if not is_joined { label_is_handed_on(tags, group.start, group.end) }
+}
+
+// Items that hold together by their labels have the same one.
+proof fn label_is_handed_on<L: Equal + Owned>(tags: [Tag<L>], start: Int, end: Int) {
+  require every at in start + 1..end { label_at(tags, at) == label_at(tags, at - 1) }
+  decreases end - start
+  claim every at in start..end { label_at(tags, at) == label_at(tags, start) }
+
+  if start + 1 < end { label_is_handed_on(tags, start, end - 1) }
+}
