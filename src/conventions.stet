@@ -75,6 +75,9 @@ fn lacks_end<L: Equal + Owned>(tags: [Tag<L>], at: Int, convention: Convention) 
 fn fault_at<L: Equal + Owned>(tags: [Tag<L>], at: Int, convention: Convention) -> Fault? {
   require 0 <= at < tags.size
   claim (result is none) == is_possible(tags, at, convention)
+  claim if result is some(fault) {
+    tags[at] is :marked(own, _) and fault == fault_of(own, continues(tags, at), convention)
+  }
 
   :marked(mark, _) = tags[at] else return none
   if mark.marks_start() and convention.starts == :nowhere { return :foreign_mark }

@@ -31,6 +31,11 @@ pub fn decode<L: Equal + Copy + Owned>(tags: [Tag<L>], convention: Convention) -
       and every at in 0..first.at { is_possible(tags, at, convention) }
   }
 
+  claim if fails first {
+    first.tag is :marked(mark, _)
+      and first.fault == fault_of(mark, continues(tags, first.at), convention)
+  }
+
   for at, tag in tags {
     if fault_at(tags, at, convention) is some(fault) { fail Impossible { at, tag, fault } }
   }

@@ -36,6 +36,18 @@ pub spec fn is_possible<L: Equal + Owned>(tags: [Tag<L>], at: Int, convention: C
   }
 }
 
+// What's wrong with an impossible tag that has this mark. In BIOES an `I` may be both stray and
+// unfinished, and then it's stray.
+pub spec fn fault_of(mark: Mark, continues_a_span: Bool, convention: Convention) -> Fault {
+  match (convention, mark) {
+    (:iob1, :begin) | (:ioe1, :end) => :needless_mark
+    (:bio, :inside) | (:bioes, :end) => :stray
+    (:ioe2, :inside) | (:bioes, :begin) => :unfinished
+    (:bioes, :inside) => if continues_a_span { :unfinished } else { :stray }
+    else => :foreign_mark
+  }
+}
+
 pub spec fn all_possible<L: Equal + Owned>(tags: [Tag<L>], convention: Convention) -> Bool {
   every at in 0..tags.size { is_possible(tags, at, convention) }
 }

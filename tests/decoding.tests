@@ -36,6 +36,13 @@ test "the first impossible tag is named" {
   expect first_fault("I-PER E-PER", :ioe1) == (1, :needless_mark)
 }
 
+test "a tag with several faults has a foreign mark first, and is stray before it's unfinished" {
+  expect first_fault("E-PER", :bio) == (0, :foreign_mark)
+  expect first_fault("B-PER", :ioe2) == (0, :foreign_mark)
+  expect first_fault("S-PER", each(Convention.iob1, :ioe1)) == (0, :foreign_mark)
+  expect first_fault("I-PER", :bioes) == (0, :stray)
+}
+
 test "the failure says what's wrong" {
   message = { "{decode(tags("B-PER I-LOC"), :bio).size}" } catch e { "{e}" }
   expect message == "I-LOC at item 1 continues a span that wasn't begun"
