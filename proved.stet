@@ -1,7 +1,7 @@
 // Laws about several calls. This file is only here for its proofs, and users can't import it.
 import ./tagging {
-  Convention, Edges, Extent, Policy, Span, Tag, can_express, carry, decode, encode, encode_lossy,
-  is_layout, material_of, repair,
+  Convention, Edges, Extent, Letters, Policy, Span, Tag, can_express, carry, decode, encode,
+  encode_lossy, is_layout, material_of, parse_tag, repair,
 }
 
 // Spans that are in order and don't overlap come back exactly. Only IO asks anything more of them.
@@ -140,5 +140,17 @@ pub proof fn no_edge_moves_silently(
     carried.spans.size == 1
       and carried.spans[0].label == span.label
       and material_of(carried.spans[0], target) == material_of(span, source)
+  }
+}
+
+// Every tag comes back from its text, in each of the three spellings.
+pub proof fn tags_read_back(tag: Tag<Text>, letters: Letters) {
+  claim parse_tag(tag.spelled(letters)) == tag
+}
+
+// Only a tag's own spellings are read as that tag, so no part of a text is ignored.
+pub proof fn only_spellings_are_read(text: Str) {
+  claim if parse_tag(text) is some(tag) {
+    tag.spelled(:bioes) == text or tag.spelled(:bilou) == text or tag.spelled(:bmes) == text
   }
 }

@@ -50,6 +50,15 @@ pub fn parse_tag(text: Str) -> Tag<Text>? {
 
 // Reads a tag for each item, and fails at the first text that isn't one.
 pub fn parse_tags(texts: [Str]) -> List<Tag<Text>> fails NotATag {
+  claim succeeds == every text in texts { parse_tag(text) is not none }
+  claim if succeeds {
+    result.size == texts.size and every at, text in texts { parse_tag(text) == result[at] }
+  }
+
+  claim if fails first {
+    texts.find_where(text => parse_tag(text) is none) == first.at and first.text == texts[first.at]
+  }
+
   var tags = List<Tag<Text>>()
   for at, text in texts { tags.push(parse_tag(text) else fail NotATag { at, text }) }
   tags
