@@ -1,5 +1,5 @@
 // Inputs on which a call that took quadratic time wouldn't finish.
-import tagging { Extent, Policy, Span, Tag, carry, decode, encode, encode_lossy, repair }
+import tagging { Edges, Extent, Policy, Span, Tag, carry, decode, encode, encode_lossy, repair }
 
 const size = 200_000
 
@@ -28,4 +28,17 @@ test "many long, nested spans are reported and carried" {
   units = List.filled_by(size, at => Extent { start: at, end: at + 1 })
   pairs = List.filled_by(size / 2, at => Extent { start: 2 * at, end: 2 * at + 2 })
   expect carry(spans, units, pairs, :expand).adjustments.size == size / 2
+}
+
+test "many spans are carried past many empty items" {
+  // Only the middle item has material, so a walk from either edge of a span would be long.
+  items = List.filled_by(size, at => Extent { start: 0, end: if at == size / 2 { 1 } else { 0 } })
+  spans = List.filled(size, Span { start: 0, end: size, label: 7 })
+  expect carry(spans, items, items, each(Edges.all)).spans
+    == List.filled(size, Span { start: size / 2, end: size / 2 + 1, label: 7 })
+}
+
+test "many neighbors that merge are each reported" {
+  spans = List.filled_by(size, at => Span { start: at, end: at + 1, label: 7 })
+  expect encode_lossy(spans, size, :io).losses.size == size - 1
 }
