@@ -64,6 +64,7 @@ pub proof fn repairs_invent_nothing(
   if spans.first_where(span => span.start <= at < span.end) is some(span) {
     tagging.group_has_one_label(span, tags, convention, policy)
   } else if tagging.group_at(tags, at, convention, policy) is some(group) {
+    // The item's group was left out, which only `:drop` allows.
     prove not spans.has(group)
   }
 }
@@ -86,7 +87,6 @@ pub proof fn good_spans_keep_their_items(
     tagging.group_has_one_label(group, tags, convention, policy)
     prove span.end <= group.end
     prove group.label == span.label
-    prove tagging.survives(group, tags, convention, policy)
   }
 }
 

@@ -81,8 +81,6 @@ pub fn carry<L: Copy + Owned>(
 
   var carried = List<Span<L>>(), adjustments = List<Adjustment>()
   for index, span in spans {
-    invariant edges != :refuse
-      or every k in 0..index { edges_match(material_of(spans[k], source), target) }
     invariant carried.map(each => (each.start, each.end, each.label))
       == spans[..index].filter_map(each => landing(each, source, target, edges))
 

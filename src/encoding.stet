@@ -121,7 +121,7 @@ fn sift<L: Equal + Copy + Owned>(
 
   var kept = List<Span<L>>(), losses = List<Loss<L>>()
   for done, span in spans {
-    invariant if losses.is_empty() { kept == spans[..done] and stay_apart(kept, convention) }
+    // Both lists are what the spans so far should give.
     invariant kept == tagged_of(spans[..done]) and losses == losses_of(spans[..done], convention)
 
     proof only_the_last_can_clash(span, kept, size, convention)

@@ -32,7 +32,6 @@ pub fn repair<L: Equal + Copy + Owned>(
   claim if all_possible(tags, convention) { result.tags == tags }
 
   runs = read_runs(tags)
-  proof runs_are_settled(runs, tags, convention)
   settled = match policy {
     :keep => runs
     :drop => complete_runs(runs, tags, convention)

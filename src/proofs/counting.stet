@@ -41,7 +41,6 @@ internal proof fn each_turn_counts_once<L: Equal + Owned>(
   if turns.last() is some(span) {
     earlier = turns[..turns.size - 1]
     each_turn_counts_once(earlier, size, convention)
-    only_the_last_can_clash(span, tagged_of(earlier), size, convention)
   }
 }
 

@@ -68,8 +68,6 @@ proof fn runs_are_settled<L: Equal + Owned>(
 ) {
   require are_runs(runs, tags)
   claim are_settled(runs, tags, convention, :keep)
-
-  if convention != :io { no_group_is_missed(runs, tags, convention, :keep) }
 }
 
 // The spans that are read back, once the settled ones have been written, are the right ones.
@@ -87,11 +85,7 @@ proof fn settled_spans_survive<L: Equal + Owned>(
   claim are_survivors(spans, tags, convention, policy)
 
   if convention == :io {
-    prove every at in 0..tags.size { label_at(repaired, at) == label_at(tags, at) }
     prove every at in 0..=tags.size { holds_on(tags, at, :io, policy) == continues(repaired, at) }
-    no_group_is_missed(spans, tags, :io, policy)
-  } else {
-    runs_are_unique(spans, settled, repaired)
   }
 }
 

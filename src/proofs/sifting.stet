@@ -61,10 +61,12 @@ proof fn io_spans_are_accounted_for<L: Equal + Owned>(
   require are_merges_listed(kept, losses)
   claim every span in kept { is_accounted_for(span, tags, losses) }
 
+  // The tags run on over a span's start just where it has a twin before it.
   prove every k in 0..kept.size {
     continues(tags, kept[k].start) == (k > 0 and are_twins(kept[k - 1], kept[k]))
   }
 
+  // The same goes for its end, and then it's the twin's loss that names it.
   prove every k in 0..kept.size {
     continues(tags, kept[k].end) == (k + 1 < kept.size and are_twins(kept[k], kept[k + 1]))
   }
