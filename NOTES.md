@@ -17,6 +17,7 @@ SPEC.md is a short brief. These are the answers that were chosen where it's sile
 6. Every span that was resized or dropped on its way to another division is listed.
 
 ## Other rules
+- A tag with several faults is reported for a foreign mark first, and as stray before unfinished. So a lone `I-PER` in BIOES is stray.
 - Every repair policy reads a foreign or needless mark for what it says about the span's edges, and rewrites it. So `S-PER` becomes `B-PER` in BIO, and `B-PER B-PER` becomes one span in IO.
 - A joined span has its first run's label, but its last run's in IOE2, where the end is the marked edge.
 - In IO, IOB1 and IOE1 a change of label starts a new span, so nothing is stray and the policies agree.

@@ -32,7 +32,7 @@ demo/main.stet is a longer program. Positions count from 0, and every `end` is e
 | Call | What it does |
 |-|-|
 | `decode(tags, convention)` | Returns the spans in order. Fails with `Impossible`, which has the first impossible tag, its position and the fault. |
-| `encode(spans, size, convention)` | Returns a tag for each of `size` items. The spans may be in any order. Fails with a `Loss` if one is empty, overlaps another, or would merge with its neighbor. |
+| `encode(spans, size, convention)` | Returns a tag for each of `size` items. The spans may be in any order. Fails with the leftmost `Loss` if one is empty, overlaps another, or would merge with its neighbor. |
 | `encode_lossy(spans, size, convention)` | Returns the `tags` that it can, and all the `losses`. |
 | `repair(tags, convention, policy)` | Returns possible `tags`, their `spans`, and the `repairs`, one for each tag that changed. It never fails. |
 | `carry(spans, source, target, edges)` | Returns the `spans` over the target's items, and the `adjustments`, one for each span whose edges didn't match. |
@@ -72,24 +72,41 @@ A span's edges match if the target items that share its material start and end j
 |-|-|
 | `:expand` | takes every item that shares its material. Two spans may then overlap, which `encode` reports |
 | `:shrink` | takes only the items that lie wholly within it |
-| `:refuse` | makes the call fail with a `Mismatch` |
+| `:refuse` | makes the call fail with a `Mismatch`, which has the span's index and its own extent |
 
 A span that's left with no item is dropped, and listed. If your tokenizer counts the space before a word as part of its piece, trim those extents first, or no such word will match.
 
 ## What's proved
-The proofs are checked for labels of Text, and rest on the definitions in src/meaning.stet and src/landings.stet.
-
+Encoding:
 - Spans that are in order, have items and don't overlap come back exactly from `encode` and `decode`, even neighbors with the same label. The exception is those neighbors in IO, which `encode` refuses.
-- `encode` succeeds exactly when the spans are in range and the convention can express them, and all of them then come back. `encode_lossy` lists a loss exactly when the convention can't. Apart from IO, every span is either tagged or listed.
-- `decode` succeeds exactly when every tag is possible, and returns just the spans that they mark. Otherwise it names the first impossible tag.
+- `encode` succeeds exactly when the spans are in range and the convention can express them, and all of them then come back. Otherwise it names the first span in the list that's out of range, or else fails with the first loss that `encode_lossy` would list.
+- `encode_lossy` goes through the spans by their starts, the longer first, and then in the order given. It tags each that has items and finds them all free, and lists the others in that order, along with each that IO merges into the one before. It tags and lists nothing else.
+- Every loss is about a span that you gave, and its cause is true of the tags. Every span comes back as it was, or is named in a loss, in IO too. There the first of some merged spans is named as the cause of the second's loss. The spans that come back and the losses add up to the number that you gave.
+
+Decoding and repairing:
+- `decode` succeeds exactly when every tag is possible, and returns just the spans that they mark. Otherwise it names the first impossible tag, and its fault.
 - `repair` returns possible tags and the spans that they mark, lists exactly the tags that it changed, and leaves a possible sequence alone.
+- Under every convention, those spans are just the ones that the policy describes, with their labels. A joined span has its first run's label, or in IOE2 its last run's.
+- No policy puts an outside item in a span, only `:drop` takes an item out, and only `:join` relabels one. A span whose own tags are all possible keeps its items and its label, though it may take in a neighbor.
+
+Carrying:
 - `carry` puts each span on the items that its policy describes, and lists exactly those whose edges don't match. It fails only for bad input, or for a mismatch under `:refuse`, and always does for those.
+- Its failure names the first span that's out of range, or else the first extent that's out of order in the source, or else in the target. Failing those, it names the first span that doesn't match, with that span's own extent.
 - Expanding loses no item that shares the span's material, shrinking takes nothing beyond the span's edges, and a span that isn't listed keeps its extent.
-- No call panics, short of running out of memory. The caller's part is checked at run time: `size` can't be negative, and `span.of` needs the span to lie within the items.
+
+Text and panics:
+- `parse_tag` reads back every tag that `spelled` writes, in all three sets of letters, and accepts no other text. `parse_tags` reads each text in the same way, or names the first that isn't a tag.
+- No call panics, short of running out of memory.
+
+### Where the proofs stop
+- They're checked for labels of Text. Variants, numbers and tuples are only tested as labels. A label has to equal itself, and nothing checks that, so a span that's labeled NaN may not come back.
+- They rest on the definitions in src/meaning.stet, src/losses.stet, src/policies.stet and src/landings.stet. Those and the tests' models are this package's own reading of the conventions, and weren't compared with another tool.
+- The caller's part is checked at run time: `size` can't be negative, and `span.of` needs the span to lie within the items.
 
 ## What's only tested
-- Which repair each policy makes, by examples, by rules over all short sequences, and for BIO against a plain reader.
-- Which spans a lossy conversion keeps and lists, and the details of each failure beyond those above.
-- Reading and writing tags as text, and the wording of messages.
+- Which letter stands for which mark, the wording of messages, and what `span.of` returns.
+- Speed, on inputs of 200,000 items that would stall a call that took quadratic time.
+
+The tests also compare `decode`, `encode`, `encode_lossy`, `repair` and `carry` with plain models on every small input, under each convention and policy.
 
 The calls take linear time, apart from a sort of the spans in encoding and a few binary searches for each span in carrying. With ten million items and four million spans, each took under two seconds.
