@@ -80,6 +80,22 @@ test "pieces that share a character go together" {
   expect carry([span(1, 2, "X")], characters, bytes, :refuse).spans == [span(2, 5, "X")]
 }
 
+test "an edge between the pieces of one character is a mismatch" {
+  characters = extents([(0, 1), (1, 2), (2, 3)])
+  bytes = extents([(0, 1), (1, 2), (1, 2), (2, 3)])
+  spans = [span(0, 2, "A"), span(2, 4, "B")]
+  expect carry(spans, bytes, each(characters, bytes), :refuse) fails Mismatch { index: 0, .. }
+
+  expanded = carry(spans, bytes, characters, :expand)
+  expect expanded.spans == [span(0, 2, "A"), span(1, 3, "B")]
+  expect expanded.adjustments.map(each => each.index) == [0, 1]
+
+  shrunk = carry(spans, bytes, characters, :shrink)
+  expect shrunk.spans == [span(0, 1, "A"), span(2, 3, "B")]
+  expect shrunk.adjustments.map(each => "{each}")
+    == ["span 0 at 0..2 became 0..1", "span 1 at 1..3 became 2..3"]
+}
+
 test "offsets may be any numbers" {
   halves = extents([(Int.min_value(), 0), (0, Int.max_value())])
   whole = extents([(Int.min_value(), Int.max_value())])
