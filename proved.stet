@@ -90,7 +90,7 @@ pub proof fn good_spans_keep_their_items(
   }
 }
 
-// The harms of carrying. Each is about one span, and `carry` claims to treat each span by itself.
+// The harms of carrying. Each is about a span or two, and `carry` claims to treat each by itself.
 
 // Every target item that shares material with one of the span's items ends up in the span.
 pub proof fn expanding_loses_nothing(
@@ -140,6 +140,60 @@ pub proof fn no_edge_moves_silently(
     carried.spans.size == 1
       and carried.spans[0].label == span.label
       and material_of(carried.spans[0], target) == material_of(span, source)
+  }
+}
+
+// Only an expansion that's listed gives a span any material of an item that wasn't in it.
+pub proof fn neighbors_keep_their_material(
+  span: Span<Text>,
+  source: [Extent],
+  target: [Extent],
+  edges: Edges,
+  neighbor: Int,
+  other: Int,
+) {
+  require 0 <= neighbor < source.size, not (span.start <= neighbor < span.end)
+  require 0 <= other < target.size
+  require max(source[neighbor].start, target[other].start)
+    < min(source[neighbor].end, target[other].end)
+
+  claim if carry([span], source, target, edges) returns carried
+      and carried.spans.first() is some(new)
+      and new.start <= other < new.end {
+    edges == :expand and not carried.adjustments.is_empty()
+  }
+}
+
+// Two spans that don't overlap only do so afterward if both were expanded, and both are listed.
+pub proof fn no_spans_collide_silently(
+  left: Span<Text>,
+  right: Span<Text>,
+  source: [Extent],
+  target: [Extent],
+  edges: Edges,
+) {
+  require left.end <= right.start
+  claim if carry([left, right], source, target, edges) returns carried
+      and carried.spans.size == 2
+      and carried.spans[0].end > carried.spans[1].start {
+    edges == :expand and carried.adjustments.size == 2
+  }
+}
+
+// A span that isn't listed can be carried back, and then has the items that it had, apart from any
+// empty ones at its edges.
+pub proof fn unlisted_spans_go_back(
+  span: Span<Text>,
+  source: [Extent],
+  target: [Extent],
+  edges: Edges,
+  at: Int,
+) {
+  require 0 <= at < source.size, source[at].start < source[at].end
+  claim if carry([span], source, target, edges) returns there and there.adjustments.is_empty() {
+    carry(there.spans, target, source, :refuse) returns back
+      and back.spans.size == 1
+      and (back.spans[0].start <= at < back.spans[0].end) == (span.start <= at < span.end)
   }
 }
 
