@@ -5,7 +5,8 @@ SPEC.md is a short brief. These are the answers that were chosen where it's sile
 
 - **Which label is impossible when a span is never finished?** The last one of that span, so `B-PER O` in BIOES names `B-PER`, and not the `O` after it.
 - **What is a mismatched edge?** Any difference in offsets. The package never sees the material, so a piece that includes the space before its word doesn't match that word.
-- **May expanding make two spans overlap?** Yes, if they share a piece. Each span is carried by itself, both are listed as resized, and turning them into labels reports the overlap.
+- **Is an edge between two source items that overlap a mismatch?** Yes, since the span would otherwise take in its neighbor's material unlisted. The cost is that if a word marker such as `▁` has the extent of the next character, a span that leaves the marker out is refused, or shrinks by that character. The alternative is to refuse divisions that overlap.
+- **May expanding make two spans overlap?** Yes, if they share a piece. Each span is carried by itself, both are listed, and turning them into labels reports the overlap.
 - **Which of two overlapping spans does a lossy conversion keep?** The one that starts first, then the longer, then the earlier in the list.
 
 ## Rules that must always hold
@@ -27,5 +28,6 @@ SPEC.md is a short brief. These are the answers that were chosen where it's sile
 - A span's extent runs from its first item with material to its last, gaps included. Only those two edges are compared, so material that the target lacks in the middle is no mismatch.
 - A carried span never starts or ends on an empty item. One that has no material at all is a mismatch.
 - Where target items overlap, one that reaches across a span's edge is a mismatch, even if another stops just at that edge.
+- Where items overlap, a span may be listed with the same extent before and after.
 - Carried spans stay in the order that they were given.
 - A label has to equal itself, so NaN isn't one.

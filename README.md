@@ -66,12 +66,12 @@ The policy says what becomes of a run of tags that starts with a stray continuat
 ## Carrying
 `source` and `target` give each item's extent in the material, in any one unit. Extents may leave gaps or overlap, but fail with `OutOfOrder` if they go backward. Empty ones, such as `[CLS]` at 0..0, may stand anywhere.
 
-A span's edges match if the target items that share its material start and end just where it does. If they don't:
+A span's edges match if the target items that share its material start and end just where it does, and no source item outside it shares any. So an edge between two pieces of one character never matches. If they don't match:
 
 | Edges | The span |
 |-|-|
 | `:expand` | takes every item that shares its material. Two spans may then overlap, which `encode` reports |
-| `:shrink` | takes only the items that lie wholly within it |
+| `:shrink` | takes only the items that lie wholly within it, and share nothing with its neighbors in the source |
 | `:refuse` | makes the call fail with a `Mismatch`, which has the span's index and its own extent |
 
 A span that's left with no item is dropped, and listed. If your tokenizer counts the space before a word as part of its piece, trim those extents first, or no such word will match.
@@ -93,6 +93,8 @@ Carrying:
 - `carry` puts each span on the items that its policy describes, and lists exactly those whose edges don't match. It fails only for bad input, or for a mismatch under `:refuse`, and always does for those.
 - Its failure names the first span that's out of range, or else the first extent that's out of order in the source, or else in the target. Failing those, it names the first span that doesn't match, with that span's own extent.
 - Expanding loses no item that shares the span's material, shrinking takes nothing beyond the span's edges, and a span that isn't listed keeps its extent.
+- Only an expansion that's listed takes material of a source item outside the span. Two spans that didn't overlap only do so afterward if both are listed as expanded.
+- A span that isn't listed can be carried back, and then has the items that it had, apart from any empty ones at its edges.
 
 Text and panics:
 - `parse_tag` reads back every tag that `spelled` writes, in all three sets of letters, and accepts no other text. `parse_tags` reads each text in the same way, or names the first that isn't a tag.

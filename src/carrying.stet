@@ -2,10 +2,11 @@
 
 part of tagging
 
-// What to do with a span whose edge falls inside a target item, or where the target has no item.
+// What to do with a span whose edge falls inside a target item, or where the target has no item, or
+// between source items that share some material.
 pub type Edges =
   | expand  // Take every item that shares some of the span's material.
-  | shrink  // Take only the items that lie wholly within it.
+  | shrink  // Take only the items that lie wholly within it, clear of its neighbors.
   | refuse  // Fail with a Mismatch.
 
 // The span at `index` in the caller's list didn't match the target's edges. `was` is its extent, or
@@ -16,6 +17,10 @@ Adjustment is Shown {
   fn text(self) -> Text {
     was = @was else return "span {@index} had no material, and was dropped"
     now = @now else return "span {@index} at {was} was dropped"
+    if now == was {
+      return "span {@index} at {was} has an edge where items overlap"
+    }
+
     "span {@index} at {was} became {now}"
   }
 }
@@ -46,8 +51,7 @@ pub fn carry<L: Copy + Owned>(
     == (are_in_range(spans, source.size)
       and is_division(source)
       and is_division(target)
-      and (edges != :refuse
-        or every span in spans { edges_match(material_of(span, source), target) }))
+      and (edges != :refuse or every span in spans { edges_match(span, source, target) }))
 
   claim if succeeds {
     result.spans.map(span => (span.start, span.end, span.label))
@@ -84,9 +88,10 @@ pub fn carry<L: Copy + Owned>(
     invariant carried.map(each => (each.start, each.end, each.label))
       == spans[..index].filter_map(each => landing(each, source, target, edges))
 
-    was = locate(span, origin)
-    (landed, is_match) = land(was, destination, edges)
+    footprint = locate(span, origin)
+    (landed, is_match) = land(footprint, destination, edges)
     if not is_match {
+      was = footprint?.extent
       if edges == :refuse { fail Mismatch { index, extent: was } }
       adjustments.push(Adjustment { index, was, now: landed?.extent })
     }
@@ -99,12 +104,22 @@ pub fn carry<L: Copy + Owned>(
   Carried { spans: carried, adjustments }
 }
 
-// Returns where a span's material lands, and whether its edges matched.
-fn land(material: Extent?, target: Division, edges: Edges) -> (Stretch?, Bool) {
-  claim is_taken(result.0, material, target.items, edges)
-  claim result.1 == edges_match(material, target.items)
+// Returns where a span with this footprint lands, and whether its edges matched.
+fn land(footprint: Footprint?, target: Division, edges: Edges) -> (Stretch?, Bool) {
+  claim is_taken(
+    result.0,
+    if edges == :shrink { footprint?.unshared } else { footprint?.extent },
+    target.items,
+    edges,
+  )
 
-  extent = material else return (none, false)
+  claim result.1
+    == (footprint is some(own)
+      and own.unshared == own.extent
+      and taken_extent(own.extent, target.items, :expand) == own.extent)
+
+  Footprint { extent, unshared } = footprint else return (none, false)
   widest = overlapping(extent, target)
-  (if edges == :shrink { contained(extent, target) } else { widest }, widest?.extent == extent)
+  is_match = unshared == extent and widest?.extent == extent
+  (if edges == :shrink { contained(unshared, target) } else { widest }, is_match)
 }

@@ -71,14 +71,27 @@ fn stretch_of(pieces: [Piece], low: Int, high: Int) -> Stretch? {
   }
 }
 
-// The extent of the span's pieces, or none if it has none.
-fn locate<L: Owned>(span: Span<L>, source: Division) -> Extent? {
+// The extent of a span's pieces, and the part of it that no other piece shares. If others share all
+// of it, `unshared` is empty or reversed.
+data Footprint { extent: Extent, unshared: Extent }
+
+// Returns where the span's pieces lie, or none if it has none.
+fn locate<L: Owned>(span: Span<L>, source: Division) -> Footprint? {
   proved require 0 <= span.start <= span.end <= source.items.size
-  claim result == material_of(span, source.items)
+  claim result?.extent == material_of(span, source.items)
+  claim result?.unshared == unshared_of(span, source.items)
 
   low = source.pieces.partition_point(piece => piece.at < span.start)
   high = source.pieces.partition_point(piece => piece.at < span.end)
-  stretch_of(source.pieces, low, high)?.extent
+  extent = try stretch_of(source.pieces, low, high)?.extent
+
+  var unshared = extent
+  if low > 0 {
+    unshared.start = max(extent.start, source.pieces[low - 1].end)
+  }
+
+  if high < source.pieces.size { unshared.end = min(extent.end, source.pieces[high].start) }
+  Footprint { extent, unshared }
 }
 
 // The pieces that share some material with the extent.

@@ -33,6 +33,26 @@ pub spec fn material_of<L: Owned>(span: Span<L>, source: [Extent]) -> Extent? {
   Extent { start: items[first].start, end: items[last].end }
 }
 
+// The span's material, less what the nearest item with material on each side shares of it.
+pub spec fn unshared_of<L: Owned>(span: Span<L>, source: [Extent]) -> Extent? {
+  material = try material_of(span, source)
+  before = source[..span.start].last_where(item => has_material(item))
+  after = source[span.end..].first_where(item => has_material(item))
+  Extent {
+    start: if before is some(item) and item.end > material.start {
+      item.end
+    } else {
+      material.start
+    },
+    end: if after is some(item) and item.start < material.end { item.start } else { material.end },
+  }
+}
+
+// The material that the policy looks for in the target.
+pub spec fn sought<L: Owned>(span: Span<L>, source: [Extent], edges: Edges) -> Extent? {
+  if edges == :shrink { unshared_of(span, source) } else { material_of(span, source) }
+}
+
 // Whether the policy takes a target item for a span that has this material.
 pub spec fn takes(edges: Edges, item: Extent, material: Extent) -> Bool {
   has_material(item)
@@ -56,9 +76,13 @@ pub spec fn taken_extent(material: Extent?, target: [Extent], edges: Edges) -> E
   Extent { start: target[first].start, end: target[last].end }
 }
 
-// Whether the items that share the material start and end just where it does.
-pub spec fn edges_match(material: Extent?, target: [Extent]) -> Bool {
-  material is not none and taken_extent(material, target, :expand) == material
+// Whether the span has its material to itself, and the target items that share it start and end
+// just where it does.
+pub spec fn edges_match<L: Owned>(span: Span<L>, source: [Extent], target: [Extent]) -> Bool {
+  material = material_of(span, source)
+  material is not none
+    and unshared_of(span, source) == material
+    and taken_extent(material, target, :expand) == material
 }
 
 // The start, end and label that the span should have afterward, or none if it should be dropped.
@@ -68,7 +92,7 @@ pub spec fn landing<L: Owned>(
   target: [Extent],
   edges: Edges,
 ) -> (Int, Int, L)? {
-  (first, last) = try taken(material_of(span, source), target, edges)
+  (first, last) = try taken(sought(span, source, edges), target, edges)
   (first, last + 1, span.label)
 }
 
@@ -83,13 +107,12 @@ pub spec fn lists_adjustments<L: Owned>(
   (every each in adjustments {
     0 <= each.index < spans.size
       and each.was == material_of(spans[each.index], source)
-      and each.now == taken_extent(each.was, target, edges)
-      and not edges_match(each.was, target)
+      and each.now == taken_extent(sought(spans[each.index], source, edges), target, edges)
+      and not edges_match(spans[each.index], source, target)
   })
     and (every k in 1..adjustments.size { adjustments[k - 1].index < adjustments[k].index })
     and every index, span in spans {
-      edges_match(material_of(span, source), target)
-        or any each in adjustments { each.index == index }
+      edges_match(span, source, target) or any each in adjustments { each.index == index }
     }
 }
 
@@ -102,6 +125,6 @@ pub spec fn is_first_mismatch<L: Owned>(
 ) -> Bool {
   0 <= mismatch.index < spans.size
     and mismatch.extent == material_of(spans[mismatch.index], source)
-    and not edges_match(mismatch.extent, target)
-    and every k in 0..mismatch.index { edges_match(material_of(spans[k], source), target) }
+    and not edges_match(spans[mismatch.index], source, target)
+    and every k in 0..mismatch.index { edges_match(spans[k], source, target) }
 }

@@ -157,14 +157,16 @@ fn expect_as_modeled(given: Span<Text>, source: [Extent], target: [Extent], edge
   was = hull(given.of(source))
   material = units(was else Extent { start: 0, end: 0 })
   touched = target.filter(item => units(item).any(unit => material.has(unit)))
-  is_match = was is not none and hull(touched) == was
+  others = (source[..given.start] + source[given.end..]).flat_map(units)
+  unshared = material.filter(unit => not others.has(unit))
+  is_match = was is not none and hull(touched) == was and unshared == material
   if edges == :refuse and not is_match {
     expect carry([given], source, target, edges) fails Mismatch(refusal)
       and refusal == Mismatch { index: 0, extent: was }
     return
   }
 
-  taken = touched.filter(item => edges != :shrink or units(item).all(unit => material.has(unit)))
+  taken = touched.filter(item => edges != :shrink or units(item).all(unit => unshared.has(unit)))
   carried = carry([given], source, target, edges)
   if target.find_where(item => taken.has(item)) is some(first)
       and target.find_last_where(item => taken.has(item)) is some(last) {

@@ -54,6 +54,12 @@ test "a span with no material says why it was dropped" {
     == ["span 0 had no material, and was dropped"]
 }
 
+test "a span that's listed and keeps its extent says why" {
+  bytes = [whole[0], whole[0]]
+  expect carry([span(0, 1, "BYTE")], bytes, whole, :expand).adjustments.map(each => "{each}")
+    == ["span 0 at 0..9 has an edge where items overlap"]
+}
+
 test "a text that isn't a tag is quoted" {
   message = { "{parse_tags(["O", "PER"]).size}" } catch e { "{e}" }
   expect message == `item 1 has "PER", which isn't a tag such as O or B-PER`
