@@ -1,5 +1,7 @@
 // Labels that the proofs don't cover: those that may not equal themselves.
-import tagging { Convention, Impossible, Loss, Policy, Span, Tag, decode, encode, repair }
+import tagging {
+  Convention, Impossible, Loss, Mark, Policy, Span, Tag, decode, encode, encode_lossy, repair,
+}
 
 const nan = 0.0 / 0.0
 
@@ -19,4 +21,60 @@ test "a repair puts a tag that's labeled NaN outside, and joins nothing across i
   expect repaired.tags == [:marked(:begin, 1.0), :outside, :marked(:begin, 2.0)]
   expect repaired.repairs.map(each => "{each}")
     == ["I-NaN at item 1 became O", "I-2 at item 2 became B-2"]
+}
+
+// Which of three labels to use. Only the last doesn't equal itself.
+type Choice = Int where 0 <= it <= 2
+type Position = Int where 0 <= it <= 6
+
+const floats = [1.0, 2.0, nan]
+const pairs = [(7, 1.0), (7, 2.0), (7, nan)]
+
+fn expect_accounted_for<L: Equal + Copy + Owned>(spans: [Span<L>], convention: Convention) {
+  encoded = encode_lossy(spans, 6, convention)
+  expect decode(encoded.tags, convention).size + encoded.losses.size == spans.size
+
+  // A span that can't come back costs no other span its tags.
+  expect encoded.tags == encode_lossy(spans.filter(span => span == span), 6, convention).tags
+}
+
+test "whatever its label, a span comes back or is a loss" (
+  drawn: List<(Position, Position, Choice)>,
+) {
+  spans = drawn.map(((a, b, label)) => Span { start: min(a, b), end: max(a, b), label })
+  for convention in Convention.all {
+    expect_accounted_for(spans.map(span => relabeled(span, floats)), convention)
+    expect_accounted_for(spans.map(span => relabeled(span, pairs)), convention)
+  }
+}
+
+fn relabeled<L: Copy + Owned>(span: Span<Choice>, labels: [L]) -> Span<L> {
+  Span { start: span.start, end: span.end, label: labels[span.label] }
+}
+
+fn expect_repaired<L: Equal + Copy + Owned>(drawn: [(Mark, Choice)?], labels: [L]) {
+  tags = drawn.map(tag => {
+    if tag is some((mark, choice)) { Tag<L>.marked(mark, labels[choice]) } else { :outside }
+  })
+
+  blanked = tags.map(tag => if tag == tag { tag } else { Tag<L>.outside })
+  for convention in Convention.all {
+    for policy in Policy.all {
+      repaired = repair(tags, convention, policy)
+      expect decode(repaired.tags, convention) == repaired.spans
+      expect repaired.tags == repair(blanked, convention, policy).tags
+      if repaired.repairs.is_empty() {
+        expect encode(decode(tags, convention), tags.size, convention) == tags
+      } else {
+        expect decode(tags, convention) fails Impossible { .. }
+      }
+    }
+  }
+}
+
+test "whatever their labels, tags are repaired to possible ones, and refused if that changes any" (
+  drawn: List<(Mark, Choice)?>,
+) {
+  expect_repaired(drawn, floats)
+  expect_repaired(drawn, pairs)
 }
