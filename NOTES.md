@@ -18,7 +18,7 @@ SPEC.md is a short brief. These are the answers that were chosen where it's sile
 6. Every span that was resized or dropped on its way to another division is listed.
 
 ## Other rules
-- A tag with several faults is reported for a foreign mark first, and as stray before unfinished. So a lone `I-PER` in BIOES is stray.
+- A tag with a good label and several faults is reported for a foreign mark first, and as stray before unfinished. So a lone `I-PER` in BIOES is stray.
 - Every repair policy reads a foreign or needless mark for what it says about the span's edges, and rewrites it. So `S-PER` becomes `B-PER` in BIO, and `B-PER B-PER` becomes one span in IO.
 - A joined span has its first run's label, but its last run's in IOE2, where the end is the marked edge.
 - In IO, IOB1 and IOE1 a change of label starts a new span, so nothing is stray and the policies agree.
@@ -30,4 +30,4 @@ SPEC.md is a short brief. These are the answers that were chosen where it's sile
 - Where target items overlap, one that reaches across a span's edge is a mismatch, even if another stops just at that edge.
 - Where items overlap, a span may be listed with the same extent before and after.
 - Carried spans stay in the order that they were given.
-- A label has to equal itself, so NaN isn't one.
+- A label that doesn't equal itself is reported before any other fault or cause, unless its span is empty. A repair treats its item as outside, so `:join` doesn't reach across it. Carrying never looks at labels.

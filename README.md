@@ -1,5 +1,5 @@
 # tagging
-Converts between a tag on every item (`B-PER I-PER O`) and labeled spans (`PER 0..2`). It also repairs impossible sequences of tags, and carries spans across to another division of the same material, such as from words to word pieces. Items can be anything, since only their positions matter. A label can be any value that owns its data and has `==`.
+Converts between a tag on every item (`B-PER I-PER O`) and labeled spans (`PER 0..2`). It also repairs impossible sequences of tags, and carries spans across to another division of the same material, such as from words to word pieces. Items can be anything, since only their positions matter. A label can be any value that owns its data, can be copied and has `==`. One that doesn't equal itself, such as NaN, is a `:bad_label`: encoding reports it as a loss, `decode` refuses it, and `repair` puts its item outside.
 
 Add it with `stet add DIR local/tagging`, where DIR is this folder.
 
@@ -32,7 +32,7 @@ demo/main.stet is a longer program. Positions count from 0, and every `end` is e
 | Call | What it does |
 |-|-|
 | `decode(tags, convention)` | Returns the spans in order. Fails with `Impossible`, which has the first impossible tag, its position and the fault. |
-| `encode(spans, size, convention)` | Returns a tag for each of `size` items. The spans may be in any order. Fails with the leftmost `Loss` if one is empty, overlaps another, or would merge with its neighbor. |
+| `encode(spans, size, convention)` | Returns a tag for each of `size` items. The spans may be in any order. Fails with the leftmost `Loss` if one is empty, has a bad label, overlaps another, or would merge with its neighbor. |
 | `encode_lossy(spans, size, convention)` | Returns the `tags` that it can, and all the `losses`. |
 | `repair(tags, convention, policy)` | Returns possible `tags`, their `spans`, and the `repairs`, one for each tag that changed. It never fails. |
 | `carry(spans, source, target, edges)` | Returns the `spans` over the target's items, and the `adjustments`, one for each span whose edges didn't match. |
@@ -101,7 +101,7 @@ Text and panics:
 - No call panics, short of running out of memory.
 
 ### Where the proofs stop
-- They're checked for labels of Text. Variants, numbers and tuples are only tested as labels. A label has to equal itself, and nothing checks that, so a span that's labeled NaN may not come back.
+- They're checked for labels of Text. Variants, numbers and tuples are only tested as labels. So is all that happens to a bad label, which the sentences above leave out.
 - They rest on the definitions in src/meaning.stet, src/losses.stet, src/policies.stet and src/landings.stet. Those and the tests' models are this package's own reading of the conventions, and weren't compared with another tool.
 - The caller's part is checked at run time: `size` can't be negative, and `span.of` needs the span to lie within the items.
 

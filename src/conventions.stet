@@ -25,6 +25,7 @@ pub type Fault =
   | stray          // It continues a span, and no span with its label is open.
   | unfinished     // It leaves its span open, and the next tag doesn't continue that.
   | needless_mark  // IOB1 and IOE1 only mark an edge that touches a span with the same label.
+  | bad_label      // Its label doesn't equal itself, as NaN doesn't.
 
 fn Mark.marks_start(self) -> Bool { self is :begin | :single }
 fn Mark.marks_end(self) -> Bool { self is :end | :single }
@@ -79,7 +80,8 @@ fn fault_at<L: Equal + Owned>(tags: [Tag<L>], at: Int, convention: Convention) -
     tags[at] is :marked(own, _) and fault == fault_of(own, continues(tags, at), convention)
   }
 
-  :marked(mark, _) = tags[at] else return none
+  :marked(mark, label) = tags[at] else return none
+  if not is_label(label) { return :bad_label }
   if mark.marks_start() and convention.starts == :nowhere { return :foreign_mark }
   if mark.marks_end() and convention.ends == :nowhere { return :foreign_mark }
   if lacks_start(tags, at, convention) { return :stray }

@@ -8,6 +8,7 @@ pub data Impossible<L: Owned> { at: Int, tag: Tag<L>, fault: Fault }
 Impossible<L: Shown + Owned> is Shown {
   fn text(self) -> Text {
     reason = match @fault {
+      :bad_label => "has a label that doesn't equal itself"
       :foreign_mark => "has a mark that this convention doesn't use"
       :stray => "continues a span that wasn't begun"
       :unfinished => "leaves its span unfinished"
@@ -44,6 +45,7 @@ pub fn decode<L: Equal + Copy + Owned>(tags: [Tag<L>], convention: Convention) -
 }
 
 // Returns a span for each run of tags that continue one another, whether or not they're possible.
+// A tag with a bad label is in no run.
 fn read_runs<L: Equal + Copy + Owned>(tags: [Tag<L>]) -> List<Span<L>> {
   claim are_runs(result, tags)
 
@@ -57,7 +59,10 @@ fn read_runs<L: Equal + Copy + Owned>(tags: [Tag<L>]) -> List<Span<L>> {
     invariant every i in 0..start { tags[i] is :outside or is_covered(i, runs) }
 
     if is_crossed(tags, at + 1) { continue }
-    if tag is :marked(_, label) { runs.push(Span { start, end: at + 1, label }) }
+    if tag is :marked(_, label) and is_label(label) {
+      runs.push(Span { start, end: at + 1, label })
+    }
+
     start = at + 1
   }
 

@@ -9,11 +9,13 @@ pub type Cause<L: Owned> =
   | empty                 // It has no item to put a tag on.
   | overlaps(Span<L>)     // An item has only one tag, and that other span got it.
   | merges_with(Span<L>)  // IO can't tell it from the span that it follows, which has its label.
+  | bad_label             // Its label doesn't equal itself, as NaN doesn't.
 
 Loss<L: Shown + Owned> is Shown {
   fn text(self) -> Text {
     match @cause {
       :empty => "the span {@span} has no items to tag"
+      :bad_label => "the span {@span} has a label that doesn't equal itself"
       :overlaps(other) => "the span {@span} overlaps {other}"
       :merges_with(other) => "the span {@span} can't be told apart from {other}"
     }
@@ -127,6 +129,8 @@ fn sift<L: Equal + Copy + Owned>(
     proof only_the_last_can_clash(span, kept, size, convention)
     if span.start == span.end {
       losses.push(Loss { span, cause: :empty })
+    } else if not is_label(span.label) {
+      losses.push(Loss { span, cause: :bad_label })
     } else if kept.last() is some(previous) and span.start < previous.end {
       losses.push(Loss { span, cause: :overlaps(previous) })
     } else {

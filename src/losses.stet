@@ -57,6 +57,7 @@ pub spec fn is_real<L: Equal + Owned>(
   span = loss.span
   spans.has(span) and match loss.cause {
     :empty => span.start == span.end
+    :bad_label => span.label != span.label
     :overlaps(other) => spans.has(other)
       and share_an_item(other, span)
       and (every at in other.start..other.end { has_label(tags, at, other.label) })

@@ -1,5 +1,6 @@
 // What tags mean, for the claims. These definitions are never compiled. They deliberately share
-// nothing with the code that they judge, so that one slip can't change both.
+// nothing with the code that they judge, so that one slip can't change both. They, and the
+// claims, are for label types whose values all equal themselves.
 
 part of tagging
 

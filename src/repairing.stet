@@ -20,7 +20,8 @@ Repair<L: Shown + Owned> is Shown {
 pub data Repaired<L: Owned> { tags: List<Tag<L>>, spans: List<Span<L>>, repairs: List<Repair<L>> }
 
 // Repairs the tags by the policy. Under every policy, a mark that's foreign or needless is read for
-// what it says about the span's edges, and rewritten as the convention would have it.
+// what it says about the span's edges, and rewritten as the convention would have it. A tag
+// with a bad label is put outside.
 pub fn repair<L: Equal + Copy + Owned>(
   tags: [Tag<L>],
   convention: Convention,
@@ -83,7 +84,7 @@ fn joined_runs<L: Equal + Copy + Owned>(
     invariant if convention == :io { joined == runs[..done] }
     invariant are_joined_up_to(reached, joined, tags, convention)
 
-    if joined.is_empty() or not is_only_relabeled(tags, run.start, convention) {
+    if joined.last()?.end != run.start or not is_only_relabeled(tags, run.start, convention) {
       joined.push(run)
       continue
     }

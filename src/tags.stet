@@ -8,6 +8,9 @@ pub type Mark = begin | inside | end | single
 // An item is outside every span, or has a mark and its span's label.
 pub type Tag<L: Owned> = outside | marked(Mark, L)
 
+// Whether a label equals itself. If it doesn't, as NaN doesn't, no tag could continue its span.
+fn is_label<L: Equal + Owned>(label: L) -> Bool { label == label }
+
 // The letters for begin, inside, end and single. They're one convention's marks, spelled three
 // ways.
 pub type Letters = bioes | bilou | bmes

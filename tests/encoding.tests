@@ -97,6 +97,7 @@ test "every span comes back or is reported" (
   for loss in encoded.losses {
     match loss.cause {
       :empty => expect loss.span.start == loss.span.end
+      :bad_label => panic("every Kind is a good label")
       :overlaps(other) => expect max(other.start, loss.span.start) < min(other.end, loss.span.end)
       :merges_with(other) => {
         expect convention == :io and has_twins([other, loss.span])

@@ -7,12 +7,12 @@ const nan = 0.0 / 0.0
 
 test "a span that's labeled NaN is a loss" {
   spans = [Span { start: 0, end: 2, label: nan }]
-  expect encode(spans, 2, each(Convention.all)) fails Loss { .. }
+  expect encode(spans, 2, each(Convention.all)) fails Loss { cause: :bad_label, .. }
 }
 
 test "a tag that's labeled NaN is impossible" {
   tags = [Tag<F64>.marked(:inside, 1.0), :marked(:inside, nan), :marked(:inside, nan)]
-  expect decode(tags, :io) fails Impossible { at: 1, .. }
+  expect decode(tags, :io) fails Impossible { at: 1, fault: :bad_label, .. }
 }
 
 test "a repair puts a tag that's labeled NaN outside, and joins nothing across it" {
@@ -21,6 +21,17 @@ test "a repair puts a tag that's labeled NaN outside, and joins nothing across i
   expect repaired.tags == [:marked(:begin, 1.0), :outside, :marked(:begin, 2.0)]
   expect repaired.repairs.map(each => "{each}")
     == ["I-NaN at item 1 became O", "I-2 at item 2 became B-2"]
+}
+
+test "a bad label comes after an empty span, and before any other cause or fault" {
+  spans = [
+    Span { start: 0, end: 2, label: 1.0 },
+    Span { start: 1, end: 2, label: nan },
+    Span { start: 2, end: 2, label: nan },
+  ]
+
+  expect encode_lossy(spans, 2, :bio).losses.map(loss => loss.cause) == [:bad_label, :empty]
+  expect decode([Tag<F64>.marked(:single, nan)], :bio) fails Impossible { fault: :bad_label, .. }
 }
 
 // Which of three labels to use. Only the last doesn't equal itself.

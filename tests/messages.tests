@@ -1,5 +1,5 @@
 // A message is often all that a user sees of a failure, so each has to name the right things.
-import tagging { Convention, Extent, Span, carry, decode, encode, parse_tags }
+import tagging { Convention, Extent, Span, Tag, carry, decode, encode, parse_tags }
 import ./helpers { span, tags }
 
 fn decoding_failure(line: Str, convention: Convention) -> Text? {
@@ -28,6 +28,14 @@ test "a failure to encode names the span" {
   expect encoding_failure([first, span(2, 3, "PER")])
     == "the span PER 2..3 can't be told apart from PER 0..2"
   expect encoding_failure([first, span(2, 5, "LOC")]) == "the span 2..5 isn't a range within 0..3"
+}
+
+test "a bad label is shown" {
+  nan = 0.0 / 0.0
+  loss = { "{encode([Span { start: 0, end: 1, label: nan }], 1, :bio)}" } catch e { "{e}" }
+  expect loss == "the span NaN 0..1 has a label that doesn't equal itself"
+  fault = { "{decode([Tag<F64>.marked(:begin, nan)], :bio)}" } catch e { "{e}" }
+  expect fault == "B-NaN at item 0 has a label that doesn't equal itself"
 }
 
 const halves = [Extent { start: 0, end: 4 }, Extent { start: 4, end: 9 }]

@@ -12,6 +12,7 @@ spec fn has_grounds<L: Equal + Owned>(
   span = loss.span
   spans.has(span) and match loss.cause {
     :empty => span.start == span.end
+    :bad_label => span.label != span.label
     :overlaps(other) => kept.has(other) and share_an_item(other, span)
     :merges_with(other) => convention == :io
       and kept.has(other)
