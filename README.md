@@ -101,7 +101,7 @@ Text and panics:
 - No call panics, short of running out of memory.
 
 ### Where the proofs stop
-- They're checked for labels of Text. Variants, numbers and tuples are only tested as labels. So is all that happens to a bad label, which the sentences above leave out.
+- They're checked for labels of Text. Each call's own claims are also checked for Int and a variant, but not the laws in proved.stet, such as the round trips. Floats and tuples are only tested as labels. So is all that happens to a bad label, which the sentences above leave out.
 - They rest on the definitions in src/meaning.stet, src/losses.stet, src/policies.stet and src/landings.stet. Those and the tests' models are this package's own reading of the conventions, and weren't compared with another tool.
 - The caller's part is checked at run time: `size` can't be negative, and `span.of` needs the span to lie within the items.
 

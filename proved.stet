@@ -208,3 +208,17 @@ pub proof fn only_spellings_are_read(text: Str) {
     tag.spelled(:bioes) == text or tag.spelled(:bilou) == text or tag.spelled(:bmes) == text
   }
 }
+
+// A generic function's claims are proved for each label type that it's given here.
+pub type Kind = person | place | other
+
+pub fn with_texts(spans: [Span<Text>], items: [Extent]) { make_each_call(spans, items) }
+pub fn with_numbers(spans: [Span<Int>], items: [Extent]) { make_each_call(spans, items) }
+pub fn with_variants(spans: [Span<Kind>], items: [Extent]) { make_each_call(spans, items) }
+
+fn make_each_call<L: Equal + Copy + Owned>(spans: [Span<L>], items: [Extent]) {
+  tags = encode(spans, items.size, :bio)
+  _ = decode(tags, :bio)
+  _ = repair(tags, :bio, :keep)
+  _ = carry(spans, items, items, :expand)
+}
