@@ -98,12 +98,13 @@ Carrying:
 
 Text and panics:
 - `parse_tag` reads back every tag that `spelled` writes, in all three sets of letters, and accepts no other text. `parse_tags` reads each text in the same way, or names the first that isn't a tag.
-- No call panics, short of running out of memory.
+- No call panics, short of running out of memory, if the caller keeps to the two conditions below.
 
 ### Where the proofs stop
 - They're checked for labels of Text. Each call's own claims are also checked for Int and a variant, but not the laws in proved.stet, such as the round trips. Floats and tuples are only tested as labels. So is all that happens to a bad label, which the sentences above leave out.
-- They rest on the definitions in src/meaning.stet, src/losses.stet, src/policies.stet and src/landings.stet. Those and the tests' models are this package's own reading of the conventions, and weren't compared with another tool.
-- The caller's part is checked at run time: `size` can't be negative, and `span.of` needs the span to lie within the items.
+- The claims don't hold for NaN, so a program that says `must not panic` can't be proved if it repairs tags whose labels are floats.
+- The proofs rest on the definitions in src/meaning.stet, src/losses.stet, src/policies.stet and src/landings.stet. Those and the tests' models are this package's own reading of the conventions, and weren't compared with another tool.
+- The caller's part is checked at run time, by a panic: `size` can't be negative, and `span.of` needs the span to lie within the items.
 
 ## What's only tested
 - Which letter stands for which mark, the wording of messages, and what `span.of` returns.
@@ -111,4 +112,4 @@ Text and panics:
 
 The tests also compare `decode`, `encode`, `encode_lossy`, `repair` and `carry` with plain models on every small input, under each convention and policy.
 
-The calls take linear time, apart from a sort of the spans in encoding and a few binary searches for each span in carrying. With ten million items and four million spans, each took under two seconds.
+The calls take linear time, apart from a sort of the spans in encoding and a few binary searches for each span in carrying. With ten million items and four million spans in order, each took under two seconds. With the spans shuffled, encoding took just over two, and carrying about fifteen, so sort a list that long first. Each tag holds a copy of its label.

@@ -127,7 +127,7 @@ pub proof fn shrinking_adds_nothing(
   }
 }
 
-// Unless it's listed, a span arrives with its label and just the material that it had. A call that
+// Unless it's listed, a span arrives with its label and just the extent that it had. A call that
 // refuses lists nothing, so it never moves an edge.
 pub proof fn no_edge_moves_silently(
   span: Span<Text>,
