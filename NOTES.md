@@ -1,16 +1,7 @@
 # Notes
 
 ## Open questions
-SPEC.md is a short brief. These are the answers that were chosen where it's silent.
-
-- **Which label is impossible when a span is never finished?** The last one of that span, so `B-PER O` in BIOES names `B-PER`, and not the `O` after it.
-- **What is a mismatched edge?** Any difference in offsets. The package never sees the material, so a piece that includes the space before its word doesn't match that word.
-- **Is an edge between two source items that overlap a mismatch?** Yes, since the span would otherwise take in its neighbor's material unlisted. The cost is that if a word marker such as `▁` has the extent of the next character, a span that leaves the marker out is refused, or shrinks by that character. The alternative is to refuse divisions that overlap.
-- **May expanding make two spans overlap?** Yes, if they share a piece. Each span is carried by itself, both are listed, and turning them into labels reports the overlap.
-- **Is it a mismatch if the target lacks material in the middle of a span?** No. A span's extent runs from its first item with material to its last, gaps included, and only those two edges are compared. So even `:refuse` passes a span whose middle word the tokenizer dropped, or takes in an item that lies in a gap. The alternative is to compare all of the material, which would refuse a span wherever one division keeps the spaces and the other doesn't.
-- **When IO merges neighbors, is the first of them a loss too?** No. There's one loss for each span after the first, and it names the span before it. So a span that isn't any loss's `span` may still come back longer. The alternative is a loss for each of them.
-- **Is whitespace part of a label?** Yes. `parse_tag` trims nothing, so `I-PER` with a carriage return after it has another label than `I-PER`, and a repair may cut a span there. The alternative is to refuse such a text.
-- **Which of two overlapping spans does a lossy conversion keep?** The one that starts first, then the longer, then the earlier in the list.
+- **Is a span resized, in the sense of rule 6, when its pieces have more or less material than its words?** Not when it's spread. There a span is measured in words, so `Ada` on the piece `(Ada` isn't listed, as the ticket's case 7 has it. `carry` measures material, and does list it.
 
 ## Rules that must always hold
 1. Spans that don't overlap come back from a round trip exactly as they were, even neighbors with the same label.
@@ -19,8 +10,19 @@ SPEC.md is a short brief. These are the answers that were chosen where it's sile
 4. A repaired sequence is a possible one, every label that was changed is listed, and a possible sequence is left alone.
 5. Expanding loses nothing that the new division has of my span, shrinking takes in nothing from outside it, and refusing never moves an edge.
 6. Every span that was resized or dropped on its way to another division is listed.
+7. If I spread spans and gather the result with the same convention and mode, they come back exactly, or trimmed or dropped just as listed. Nothing is repaired or disputed, whatever the policy and whatever tags I put on the masked pieces.
+8. The tags that spread leaves unmasked are a possible sequence.
+9. Whatever the model predicts, strict encoding over the words accepts the gathered spans, in the same convention.
 
 ## Other rules
+- When a span is never finished, its last tag is the impossible one. So `B-PER O` in BIOES names `B-PER`.
+- Whitespace is part of a label, and `parse_tag` trims nothing. So `I-PER` with a carriage return after it has another label than `I-PER`.
+- Of two spans that overlap, a lossy conversion keeps the one that starts first, then the longer, then the earlier in the list.
+- When IO merges neighbors, each span after the first is a loss, which names the span before it. The first is no loss, though it comes back longer.
+- In carrying, any difference in offsets is a mismatched edge, even the space before a word.
+- So is an edge between two source items that overlap. If a word marker such as `▁` has the extent of the next character, a span that leaves the marker out is refused, or shrinks by that character.
+- Only a carried span's two edges are compared, and its extent includes any gaps. So even `:refuse` passes a span whose middle the target lacks, or takes in an item that lies in a gap.
+- Expanding may make two spans overlap, if they share a piece. Both are listed, and encoding reports the overlap.
 - A tag with a good label and several faults is reported for a foreign mark first, and as stray before unfinished. So a lone `I-PER` in BIOES is stray.
 - Every repair policy reads a foreign or needless mark for what it says about the span's edges, and rewrites it. So `S-PER` becomes `B-PER` in BIO, and `B-PER B-PER` becomes one span in IO.
 - A joined span has its first run's label, but its last run's in IOE2, where the end is the marked edge.
@@ -32,3 +34,16 @@ SPEC.md is a short brief. These are the answers that were chosen where it's sile
 - Where items overlap, a span may be listed with the same extent before and after.
 - Carried spans stay in the order that they were given.
 - A label that doesn't equal itself is reported before any other fault or cause, unless its span is empty. A repair treats its item as outside, so `:join` doesn't reach across it. Carrying never looks at labels.
+
+### Spreading and gathering
+- A piece belongs to the word with which it shares the most material, the earliest on a tie, or to none if it shares none. A word with no piece is unseen, as an empty word always is. Both calls list the unseen words, in order.
+- Under `:first` only each word's first piece counts, and under `:all` every piece that belongs to a word.
+- Spread masks the pieces that don't count, and tags the others as one sequence, each span covering its words' counted pieces.
+- It trims a span to run from its first seen word to its last, or drops it if it has none, and lists those spans in the order given. An unseen word in the middle of a span changes nothing.
+- It refuses what `encode` refuses over the words, with the same failure, even in a span that it would drop. After that it refuses the leftmost two spans that would merge because only unseen words part them, naming them as given. A dropped span parts nothing.
+- Gather ignores the pieces that don't count. A seen word gets the label that most of its counted pieces have, outside included, and the one that comes first on a tie. A label that doesn't equal itself votes for outside.
+- The word marks a start if the first piece with that label does, and an end if the last one does.
+- The seen words' tags are repaired as one sequence, so a span may run across unseen words, but never starts or ends on one. Spans, repairs and disputed words are in order, by position among all the words.
+- A word is disputed unless its counted pieces are all outside, or all have one good label, with no start marked after the first and no end before the last. So one bad label disputes its word, even on its only piece.
+- A span out of range or a wrong number of tags is reported first, then the words' extents as the source, then the pieces' as the target, and losses last.
+- A million pieces of ordinary text take a few seconds at most.
