@@ -1,9 +1,5 @@
 import tagging { Adjustment, Edges, Extent, Mismatch, OutOfOrder, OutOfRange, Span, carry, encode }
-import ./helpers { span }
-
-fn extents(pairs: [(Int, Int)]) -> List<Extent> {
-  pairs.map(((start, end)) => Extent { start, end })
-}
+import ./helpers { all_divisions, extents, span, units }
 
 // "Ada Lovelace's notes"
 const words: List<Extent> = extents([(0, 3), (4, 12), (12, 14), (15, 20)])
@@ -127,27 +123,7 @@ test "a bad span is named first, then a bad source, then a bad target, and then 
     and first == OutOfOrder { side: :target, at: 3, extent: backward }
 }
 
-// Every division of the offsets 0 to 3 into at most three items, with gaps, overlaps and empty
-// items.
-fn all_divisions() -> List<List<Extent>> {
-  choices = extents([(0, 0), (2, 2), (0, 1), (0, 2), (0, 3), (1, 2), (1, 3), (2, 3)])
-  var divisions: List<List<Extent>> = [[]], longest: List<List<Extent>> = [[]]
-  for _ in 0..3 {
-    longest = longest.flat_map(before => choices.map(extent => before + [extent]))
-    divisions.extend(longest)
-  }
-
-  divisions.filter(division => {
-    solid = division.filter(extent => extent.start < extent.end)
-    solid.map(extent => extent.start).is_sorted() and solid.map(extent => extent.end).is_sorted()
-  })
-}
-
 // The model looks at every unit of material, and every item.
-fn units(extent: Extent) -> List<Int> {
-  List.filled_by(extent.end - extent.start, step => extent.start + step)
-}
-
 fn hull(items: [Extent]) -> Extent? {
   all = items.flat_map(units)
   Extent { start: try all.min(), end: (try all.max()) + 1 }

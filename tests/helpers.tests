@@ -1,12 +1,16 @@
 // Short ways to write tags and spans, and a plain model of the conventions. The model is written
 // from their usual definitions, and calls none of the package's conversions.
-import tagging { Convention, Mark, Span, Tag, parse_tags }
+import tagging { Convention, Extent, Mark, Span, Tag, parse_tags }
 
 pub fn tags(line: Str) -> List<Tag<Text>> {
   parse_tags(line.words().list()) catch e { panic("{e}") }
 }
 
 pub fn span(start: Int, end: Int, label: Str) -> Span<Text> { Span { start, end, label } }
+
+pub fn extents(pairs: [(Int, Int)]) -> List<Extent> {
+  pairs.map(((start, end)) => Extent { start, end })
+}
 
 // With only two labels, neighbors often share one.
 pub type Kind = person | place
@@ -33,6 +37,27 @@ pub fn all_layouts(size: Int) -> List<List<Span<Kind>>> {
   }
 
   layouts
+}
+
+// Every division of the offsets 0 to 3 into at most three items, with gaps, overlaps and empty
+// items.
+pub fn all_divisions() -> List<List<Extent>> {
+  choices = extents([(0, 0), (2, 2), (0, 1), (0, 2), (0, 3), (1, 2), (1, 3), (2, 3)])
+  var divisions: List<List<Extent>> = [[]], longest: List<List<Extent>> = [[]]
+  for _ in 0..3 {
+    longest = longest.flat_map(before => choices.map(extent => before + [extent]))
+    divisions.extend(longest)
+  }
+
+  divisions.filter(division => {
+    solid = division.filter(extent => extent.start < extent.end)
+    solid.map(extent => extent.start).is_sorted() and solid.map(extent => extent.end).is_sorted()
+  })
+}
+
+// Each unit of material in the extent.
+pub fn units(extent: Extent) -> List<Int> {
+  List.filled_by(extent.end - extent.start, step => extent.start + step)
 }
 
 // The tags of spans that don't overlap.
