@@ -16,6 +16,8 @@ part src/policies
 part src/divisions
 part src/carrying
 part src/landings
+part src/aligning
+part src/spreading
 part src/proofs/counting
 part src/proofs/grouping
 part src/proofs/runs

@@ -1,5 +1,5 @@
 // A message is often all that a user sees of a failure, so each has to name the right things.
-import tagging { Convention, Extent, Span, Tag, carry, decode, encode, parse_tags }
+import tagging { Convention, Extent, Span, Tag, carry, decode, encode, parse_tags, spread }
 import ./helpers { span, tags }
 
 fn decoding_failure(line: Str, convention: Convention) -> Text? {
@@ -66,6 +66,13 @@ test "a span that's listed and keeps its extent says why" {
   bytes = [whole[0], whole[0]]
   expect carry([span(0, 1, "BYTE")], bytes, whole, :expand).adjustments.map(each => "{each}")
     == ["span 0 at 0..9 has an edge where items overlap"]
+}
+
+test "a span that's spread says what it keeps" {
+  spans = [span(0, 2, "ALL"), span(2, 3, "END")]
+  words = halves[..] + [Extent { start: 9, end: 10 }]
+  expect spread(spans, words, whole, :bio, :all).trims.map(each => "{each}")
+    == ["span 0 was trimmed to ALL 1..2", "span 1 had no word with a piece, and was dropped"]
 }
 
 test "a text that isn't a tag is quoted" {
