@@ -18,6 +18,7 @@ part src/carrying
 part src/landings
 part src/aligning
 part src/spreading
+part src/gathering
 part src/proofs/counting
 part src/proofs/grouping
 part src/proofs/runs

@@ -46,12 +46,13 @@ fn count_before(word: Int, counted: [Counted]) -> Int {
   counted.partition_point(piece => piece.word < word)
 }
 
-// Returns those of the `size` words that have no piece.
-fn list_unseen(size: Size, counted: [Counted]) -> List<Int> {
-  var unseen = List<Int>()
+// Returns those of the `size` words that are seen, and those that aren't.
+fn split_words(size: Size, counted: [Counted]) -> (List<Int>, List<Int>) {
+  var seen = List<Int>(), unseen = List<Int>()
   for word in 0..size {
-    if count_before(word, counted) == count_before(word + 1, counted) { unseen.push(word) }
+    has_pieces = count_before(word, counted) < count_before(word + 1, counted)
+    if has_pieces { seen.push(word) } else { unseen.push(word) }
   }
 
-  unseen
+  (seen, unseen)
 }

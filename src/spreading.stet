@@ -33,10 +33,11 @@ pub fn spread<L: Equal + Copy + Owned>(
   _ = encode(spans, words.size, convention)
 
   placed = place(left_to_right(spans), counted, convention)
+  (_, unseen) = split_words(words.size, counted)
   Spread {
     tags: mask(write_tags(placed, counted.size, convention), counted, pieces.size),
     trims: list_trims(spans, counted),
-    unseen: list_unseen(words.size, counted),
+    unseen,
   }
 }
 

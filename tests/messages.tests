@@ -1,5 +1,5 @@
 // A message is often all that a user sees of a failure, so each has to name the right things.
-import tagging { Convention, Extent, Span, Tag, carry, decode, encode, parse_tags, spread }
+import tagging { Convention, Extent, Span, Tag, carry, decode, encode, gather, parse_tags, spread }
 import ./helpers { span, tags }
 
 fn decoding_failure(line: Str, convention: Convention) -> Text? {
@@ -73,6 +73,16 @@ test "a span that's spread says what it keeps" {
   words = halves[..] + [Extent { start: 9, end: 10 }]
   expect spread(spans, words, whole, :bio, :all).trims.map(each => "{each}")
     == ["span 0 was trimmed to ALL 1..2", "span 1 had no word with a piece, and was dropped"]
+}
+
+test "a wrong number of tags gives both numbers" {
+  message = {
+    "{gather(tags("O"), whole, halves, :bio, :all, :keep).spans}"
+  } catch e {
+    "{e}"
+  }
+
+  expect message == "got 1 tag for 2 pieces"
 }
 
 test "a text that isn't a tag is quoted" {
