@@ -1,6 +1,7 @@
 // Labels that the proofs don't cover: those that may not equal themselves.
 import tagging {
-  Convention, Impossible, Loss, Mark, Policy, Span, Tag, decode, encode, encode_lossy, repair,
+  Convention, Extent, Impossible, Loss, Mark, Policy, Span, Tag, decode, encode, encode_lossy,
+  gather, repair, spread,
 }
 
 const nan = 0.0 / 0.0
@@ -88,4 +89,34 @@ test "whatever their labels, tags are repaired to possible ones, and refused if 
 ) {
   expect_repaired(drawn, floats)
   expect_repaired(drawn, pairs)
+}
+
+test "a span that's labeled NaN isn't spread" {
+  words = [Extent { start: 0, end: 1 }]
+  expect spread([Span { start: 0, end: 1, label: nan }], words, words, :bio, :all) fails Loss {
+    cause: :bad_label,
+    ..,
+  }
+}
+
+test "a bad label is gathered as outside is, but disputes its word" (drawn: List<(Mark, Choice)?>) {
+  tags = drawn.map(tag => {
+    if tag is some((mark, choice)) { Tag<F64>.marked(mark, floats[choice]) } else { :outside }
+  })
+
+  // Each word has three pieces.
+  pieces = List.filled_by(tags.size, at => Extent { start: at, end: at + 1 })
+  words = List.filled_by(tags.size.ceil_div(3), at => Extent { start: 3 * at, end: 3 * at + 3 })
+  blanked = tags.map(tag => if tag == tag { tag } else { Tag<F64>.outside })
+  spoiled =
+    pieces.filter(piece => tags[piece.start] != blanked[piece.start]).map(piece => piece.start / 3)
+  for convention in Convention.all {
+    for policy in Policy.all {
+      outcome = gather(tags, words, pieces, convention, :all, policy)
+      expected = gather(blanked, words, pieces, convention, :all, policy)
+      expect outcome.spans == expected.spans and outcome.repairs == expected.repairs
+      expect Set.of(outcome.disputed) == Set.of(expected.disputed + spoiled)
+      expect encode(outcome.spans, words.size, convention) succeeds
+    }
+  }
 }
