@@ -1,5 +1,7 @@
 // Inputs on which a call that took quadratic time wouldn't finish.
-import tagging { Edges, Extent, Policy, Span, Tag, carry, decode, encode, encode_lossy, repair }
+import tagging {
+  Edges, Extent, Policy, Span, Tag, carry, decode, encode, encode_lossy, gather, repair, spread,
+}
 
 const size = 200_000
 
@@ -41,4 +43,23 @@ test "many spans are carried past many empty items" {
 test "many neighbors that merge are each reported" {
   spans = List.filled_by(size, at => Span { start: at, end: at + 1, label: 7 })
   expect encode_lossy(spans, size, :io).losses.size == size - 1
+}
+
+test "a word with many pieces is spread and gathered" {
+  word = [Extent { start: 0, end: size }]
+  pieces = List.filled_by(size, at => Extent { start: at, end: at + 1 })
+  spans = [Span { start: 0, end: 1, label: 7 }]
+  expect spread(spans, word, pieces, :io, :all).tags
+    == List.filled(size, some(Tag<Int>.marked(:inside, 7)))
+
+  // The winner first appears a third of the way along.
+  tags = List.filled_by(size, at => Tag<Int>.marked(:inside, if at < size / 3 { 6 } else { 7 }))
+  expect gather(tags, word, pieces, :io, :all, :keep).spans == spans
+}
+
+test "many spans are dropped from the words that one piece covers" {
+  words = List.filled_by(size, at => Extent { start: at, end: at + 1 })
+  spans = List.filled_by(size, at => Span { start: at, end: at + 1, label: 7 })
+  expect spread(spans.reversed(), words, [Extent { start: 0, end: size }], :bio, :all).trims.size
+    == size - 1
 }
