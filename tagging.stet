@@ -17,10 +17,14 @@ part src/divisions
 part src/carrying
 part src/landings
 part src/aligning
+part src/belonging
 part src/spreading
+part src/coverings
 part src/gathering
 part src/proofs/counting
 part src/proofs/grouping
+part src/proofs/owning
+part src/proofs/placing
 part src/proofs/runs
 part src/proofs/searching
 part src/proofs/sifting

@@ -27,22 +27,57 @@ pub fn spread<L: Equal + Copy + Owned>(
   convention: Convention,
   mode: Mode,
 ) -> Spread<L> fails OutOfRange | OutOfOrder | Loss<L> {
+  spec owners = owners_of(words, pieces, mode)
+  spec holders = present(owners)
+  spec is_good_input =
+    are_in_range(spans, words.size) and is_division(words) and is_division(pieces)
+
+  claim succeeds
+    == (is_good_input and can_express(spans, convention) and none_merge(spans, holders, convention))
+  claim if succeeds {
+    result.tags.size == pieces.size
+      and every at in 0..pieces.size { (result.tags[at] is none) == (owners[at] is none) }
+  }
+
+  claim if succeeds { all_possible(present(result.tags), convention) }
+  claim if succeeds { covers_words(spans, present(result.tags), holders) }
+  claim if succeeds { lists_trims(result.trims, spans, holders) }
+  claim if succeeds { result.unseen == unseen_of(words.size, holders) }
+
+  claim if fails OutOfRange(first) { is_first_out_of_range(first, spans, words.size) }
+  claim if fails OutOfOrder(first) {
+    are_in_range(spans, words.size) and is_first_bad_extent(first, words, pieces)
+  }
+
+  claim if fails Loss(first) {
+    is_good_input
+      and if can_express(spans, convention) {
+        is_first_merge(first, spans, holders, convention)
+      } else {
+        losses_of(left_to_right(spans), convention).first() == first
+      }
+  }
+
   // `encode` checks the ranges too, but bad extents are reported between those and its losses.
   check_ranges(spans, words.size)
   counted = align(words, pieces, mode)
   _ = encode(spans, words.size, convention)
 
-  placed = place(left_to_right(spans), counted, convention)
+  sorted = left_to_right(spans)
+  placed = place(sorted, counted, convention)
+  tags = write_tags(placed, counted.size, convention)
+  masked = mask(tags, counted, pieces.size)
+  proof placed_spans_cover_words(placed, sorted, tags, counted)
   (_, unseen) = split_words(words.size, counted)
-  Spread {
-    tags: mask(write_tags(placed, counted.size, convention), counted, pieces.size),
-    trims: list_trims(spans, counted),
-    unseen,
-  }
+  Spread { tags: masked, trims: list_trims(spans, counted), unseen }
 }
 
 // Returns the span over the counted pieces of this span's words, or none if they have none.
-fn over_counted<L: Copy + Owned>(span: Span<L>, counted: [Counted]) -> Span<L>? {
+fn over_counted<L: Equal + Copy + Owned>(span: Span<L>, counted: [Counted]) -> Span<L>? {
+  proved require are_in_order(counted)
+  claim (result is not none) == any_seen(span.start, span.end, holders_of(counted))
+  claim if result is some(moved) { is_moved(moved, span, counted) }
+
   start = count_before(span.start, counted)
   end = count_before(span.end, counted)
   if start < end { Span { start, end, label: span.label } } else { none }
@@ -54,9 +89,31 @@ fn place<L: Equal + Copy + Owned>(
   counted: [Counted],
   convention: Convention,
 ) -> List<Span<L>> fails Loss<L> {
+  proved require are_in_order(counted), is_layout(spans, Int.max_value())
+  claim succeeds == none_merge(spans, holders_of(counted), convention)
+  claim if fails first {
+    is_first_merge(first, spans, holders_of(counted), convention)
+  }
+
+  claim if succeeds {
+    is_layout(result, counted.size) and stay_apart(result, convention)
+  }
+
+  claim if succeeds { are_placed(result, spans, counted) }
+
   var placed = List<Span<L>>(), previous = 0
   for k, span in spans {
+    invariant is_layout(placed, counted.size) and stay_apart(placed, convention)
+    invariant are_placed(placed, spans[..k], counted)
+    invariant is_last_placed(placed.last(), previous, spans[..k], counted)
+    invariant every j in 0..k {
+      every left in spans {
+        not would_merge(left, spans[j], holders_of(counted), convention)
+      }
+    }
+
     moved = over_counted(span, counted) else continue
+    proof only_the_last_can_merge(moved, k, placed.last(), previous, spans, counted, convention)
     if convention == :io and placed.last() is some(last) and are_twins(last, moved) {
       fail Loss { span, cause: :merges_with(spans[previous]) }
     }
@@ -70,12 +127,24 @@ fn place<L: Equal + Copy + Owned>(
 
 // Puts the counted pieces' tags in their places among all `size` pieces.
 fn mask<L: Copy + Owned>(tags: [Tag<L>], counted: [Counted], size: Size) -> List<Tag<L>?> {
+  proved require are_in_order(counted), tags.size == counted.size
+  proved require every piece in counted { piece.at < size }
+  claim result.size == size and identical(present(result), tags)
+  claim every k in 0..counted.size { identical(result[counted[k].at], some(tags[k])) }
+  claim every at in 0..size {
+    result[at] is none or any piece in counted { piece.at == at }
+  }
+
   var masked = List<Tag<L>?>.filled(size, none)
   for k, piece in counted { masked[piece.at] = tags[k] }
+  proof present_items_are_counted(masked, counted)
   masked
 }
 
-fn list_trims<L: Copy + Owned>(spans: [Span<L>], counted: [Counted]) -> List<Trim<L>> {
+fn list_trims<L: Equal + Copy + Owned>(spans: [Span<L>], counted: [Counted]) -> List<Trim<L>> {
+  proved require are_in_order(counted)
+  claim lists_trims(result, spans, holders_of(counted))
+
   var trims = List<Trim<L>>()
   for index, span in spans {
     kept = trim(span, counted)
@@ -86,7 +155,10 @@ fn list_trims<L: Copy + Owned>(spans: [Span<L>], counted: [Counted]) -> List<Tri
 }
 
 // Returns the span from its first seen word to its last, or none if it has none.
-fn trim<L: Copy + Owned>(span: Span<L>, counted: [Counted]) -> Span<L>? {
+fn trim<L: Equal + Copy + Owned>(span: Span<L>, counted: [Counted]) -> Span<L>? {
+  proved require are_in_order(counted)
+  claim is_kept(result, span, holders_of(counted))
+
   Span { start, end, label } = try over_counted(span, counted)
   Span { start: counted[start].word, end: counted[end - 1].word + 1, label }
 }

@@ -1,0 +1,105 @@
+// How the counted pieces relate to the owners that the claims speak of.
+
+part of tagging
+
+spec fn are_in_order(counted: [Counted]) -> Bool {
+  every k in 0..counted.size {
+    every j in 0..k {
+      counted[j].at < counted[k].at and counted[j].word <= counted[k].word
+    }
+  }
+}
+
+spec fn holders_of(counted: [Counted]) -> [Int] { counted.map(piece => Int(piece.word)) }
+
+// Whether these are just the pieces that have an owner, in order.
+spec fn are_counted(counted: [Counted], owners: [Int?]) -> Bool {
+  are_in_order(counted)
+    and (every piece in counted { piece.at < owners.size and owners[piece.at] == piece.word })
+    and every at in 0..owners.size {
+      owners[at] is none or any piece in counted { piece.at == at }
+    }
+}
+
+// A piece has only one owner.
+proof fn owner_is_unique(piece: Extent, word: Int, words: [Extent]) {
+  claim (owner_of(piece, words) == word) == belongs_to(piece, word, words)
+}
+
+// If a piece shares more with a later word than with an earlier one, so does every later piece.
+proof fn owners_never_go_back(a: Extent, b: Extent, words: [Extent]) {
+  require is_division(words), a.start <= b.start, a.end <= b.end
+  claim if owner_of(a, words) is some(first) and owner_of(b, words) is some(second) {
+    first <= second
+  }
+}
+
+// Whether these are the pieces that count among the first `done`. Each word that has any piece
+// there has one of these.
+spec fn is_aligned_up_to(
+  done: Int,
+  counted: [Counted],
+  words: [Extent],
+  pieces: [Extent],
+  mode: Mode,
+) -> Bool {
+  0 <= done <= pieces.size
+    and are_in_order(counted)
+    and (every piece in counted {
+      piece.at < done and counts_for(piece.at, words, pieces, mode) == piece.word
+    })
+    and (every at in 0..done {
+      counts_for(at, words, pieces, mode) is none or any piece in counted { piece.at == at }
+    })
+    and every at in 0..done {
+      if owner_of(pieces[at], words) is some(word) {
+        counted.last() is some(last) and word <= last.word
+      }
+    }
+}
+
+// Since the owners are in order, the last counted piece tells whether a word has had one yet.
+proof fn only_the_last_can_be_first(
+  at: Int,
+  counted: [Counted],
+  words: [Extent],
+  pieces: [Extent],
+  mode: Mode,
+) {
+  require is_division(words), is_division(pieces), at < pieces.size
+  require is_aligned_up_to(at, counted, words, pieces, mode)
+
+  spec owner = owner_of(pieces[at], words)
+  claim if owner is some(word) and counted.last() is some(last) { last.word <= word }
+  claim counts_for(at, words, pieces, mode)
+    == if mode == :all or counted.last()?.word != owner { owner } else { none }
+
+  if counted.last() is some(last) and owner is some(word) {
+    prove owner_of(pieces[last.at], words) == last.word
+    prove has_material(pieces[last.at]) and has_material(pieces[at])
+    owners_never_go_back(pieces[last.at], pieces[at], words)
+  }
+}
+
+// A list that has items just at the counted pieces' positions has them in the same order.
+proof fn present_items_are_counted<T: Exact>(items: [T?], counted: [Counted]) {
+  require are_in_order(counted)
+  require every piece in counted { piece.at < items.size and items[piece.at] is not none }
+  require every at in 0..items.size {
+    items[at] is none or any piece in counted { piece.at == at }
+  }
+
+  decreases items.size
+  claim present(items).size == counted.size
+  claim every k in 0..counted.size { identical(items[counted[k].at], some(present(items)[k])) }
+
+  if items.size > 0 {
+    earlier = items[..items.size - 1]
+    if items[items.size - 1] is none {
+      present_items_are_counted(earlier, counted)
+    } else {
+      prove counted.size > 0 and counted[counted.size - 1].at == items.size - 1
+      present_items_are_counted(earlier, counted[..counted.size - 1])
+    }
+  }
+}
