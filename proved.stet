@@ -1,7 +1,7 @@
 // Laws about several calls. This file is only here for its proofs, and users can't import it.
 import ./tagging {
-  Convention, Edges, Extent, Letters, Policy, Span, Tag, can_express, carry, decode, encode,
-  encode_lossy, is_layout, material_of, parse_tag, repair,
+  Convention, Edges, Extent, Letters, Mode, Policy, Span, Tag, can_express, carry, decode, encode,
+  encode_lossy, gather, is_layout, material_of, parse_tag, repair, spread,
 }
 
 // Spans that are in order and don't overlap come back exactly. Only IO asks anything more of them.
@@ -197,6 +197,24 @@ pub proof fn unlisted_spans_go_back(
   }
 }
 
+// The harms of gathering.
+
+// Whatever the model predicts, the spans can be encoded, and start and end on seen words.
+pub proof fn gathered_spans_are_accepted(
+  tags: [Tag<Text>],
+  words: [Extent],
+  pieces: [Extent],
+  convention: Convention,
+  mode: Mode,
+  policy: Policy,
+) {
+  claim if gather(tags, words, pieces, convention, mode, policy) returns gathered {
+    encode(gathered.spans, words.size, convention) succeeds and every span in gathered.spans {
+      not gathered.unseen.has(span.start) and not gathered.unseen.has(span.end - 1)
+    }
+  }
+}
+
 // Every tag comes back from its text, in each of the three spellings.
 pub proof fn tags_read_back(tag: Tag<Text>, letters: Letters) {
   claim parse_tag(tag.spelled(letters)) == tag
@@ -221,4 +239,6 @@ fn make_each_call<L: Equal + Copy + Owned>(spans: [Span<L>], items: [Extent]) {
   _ = decode(tags, :bio)
   _ = repair(tags, :bio, :keep)
   _ = carry(spans, items, items, :expand)
+  _ = spread(spans, items, items, :bio, :all)
+  _ = gather(tags, items, items, :bio, :all, :keep)
 }

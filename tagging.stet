@@ -21,6 +21,7 @@ part src/belonging
 part src/spreading
 part src/coverings
 part src/gathering
+part src/elections
 part src/proofs/counting
 part src/proofs/grouping
 part src/proofs/owning
@@ -28,6 +29,7 @@ part src/proofs/placing
 part src/proofs/runs
 part src/proofs/searching
 part src/proofs/sifting
+part src/proofs/voting
 part src/proofs/writing
 
 // The items from `start` up to, but not including, `end`.

@@ -92,7 +92,7 @@ fn count_before(word: Int, counted: [Counted]) -> Int {
 // Returns those of the `size` words that are seen, and those that aren't.
 fn split_words(size: Size, counted: [Counted]) -> (List<Int>, List<Int>) {
   proved require are_in_order(counted)
-  claim result.0 == seen_of(size, holders_of(counted))
+  claim result.0 == seen_of(size, holders_of(counted)) and are_rising(result.0, size)
   claim result.1 == unseen_of(size, holders_of(counted))
 
   var seen = List<Int>(), unseen = List<Int>()

@@ -31,34 +31,99 @@ pub fn gather<L: Equal + Copy + Owned>(
   mode: Mode,
   policy: Policy,
 ) -> Gathered<L> fails WrongCount | OutOfOrder {
+  spec owners = owners_of(words, pieces, mode)
+  spec seen_words = seen_of(words.size, present(owners))
+  spec word_tags = seen_words.map(word => elected(votes_for(word, tags, owners)))
+
+  claim succeeds == (tags.size == pieces.size and is_division(words) and is_division(pieces))
+  claim if succeeds {
+    is_renumbered(result, repair(word_tags, convention, policy), seen_words)
+  }
+
+  claim if succeeds {
+    result.disputed == seen_words.filter(word => not is_unanimous(votes_for(word, tags, owners)))
+  }
+
+  claim if succeeds { result.unseen == unseen_of(words.size, present(owners)) }
+  claim if succeeds {
+    is_layout(result.spans, words.size) and can_express(result.spans, convention)
+  }
+
+  claim if fails WrongCount(count) {
+    tags.size != pieces.size and count.tags == tags.size and count.pieces == pieces.size
+  }
+
+  claim if fails OutOfOrder(first) {
+    tags.size == pieces.size and is_first_bad_extent(first, words, pieces)
+  }
+
   if tags.size != pieces.size { fail WrongCount { tags: tags.size, pieces: pieces.size } }
   counted = align(words, pieces, mode)
   (seen, unseen) = split_words(words.size, counted)
 
   votes = counted.map(piece => tags[piece.at])
-  repaired = repair(seen.map(word => elect(votes_of(word, votes, counted))), convention, policy)
+  prove every word in seen {
+    votes_of(word, votes, counted) == votes_for(word, tags, owners)
+  } by {
+    votes_stand_together(
+      count_before(word, counted),
+      count_before(word + 1, counted),
+      word,
+      tags,
+      counted,
+      owners,
+    )
+  }
+
+  voted = seen.map(word => elect(votes_of(word, votes, counted)))
+  prove voted == word_tags
+  repaired = repair(voted, convention, policy)
+  disputed = seen.filter(word => is_disputed(votes_of(word, votes, counted)))
+  proof filter_same(
+    seen,
+    word => is_disputed(votes_of(word, votes, counted)),
+    word => not is_unanimous(votes_for(word, tags, owners)),
+  )
+  spans = repaired.spans.map(span => over_words(span, seen))
+  proof gathered_spans_can_be_encoded(
+    spans, repaired.spans, repaired.tags, seen, words.size, convention,
+  )
   Gathered {
-    spans: repaired.spans.map(span => over_words(span, seen)),
+    spans,
     repairs: repaired.repairs.map(change => Repair { ..change, at: seen[change.at] }),
-    disputed: seen.filter(word => is_disputed(votes_of(word, votes, counted))),
+    disputed,
     unseen,
   }
 }
 
 // Of the counted pieces' tags, returns those on this word's pieces.
 fn votes_of<L: Owned>(word: Int, votes: [Tag<L>], counted: [Counted]) -> [Tag<L>] {
+  proved require are_in_order(counted), votes.size == counted.size, holders_of(counted).has(word)
+  require word < Int.max_value()
+  claim not result.is_empty()
+
   votes[count_before(word, counted)..count_before(word + 1, counted)]
 }
 
 // Turns a span over the seen words into one over all the words.
 fn over_words<L: Copy + Owned>(span: Span<L>, seen: [Int]) -> Span<L> {
+  require 0 <= span.start < span.end <= seen.size, seen[span.end - 1] < Int.max_value()
+
   Span { start: seen[span.start], end: seen[span.end - 1] + 1, label: span.label }
 }
 
 // Returns a word's tag, given those of its counted pieces.
 fn elect<L: Equal + Copy + Owned>(votes: [Tag<L>]) -> Tag<L> {
+  require not votes.is_empty()
+  claim result == elected(votes)
+
   var first = 0, most = 0
   for at, vote in votes {
+    invariant 0 <= first < votes.size
+      and most == if at == 0 { 0 } else { support_of(votes[first], votes) }
+    invariant every k in 0..at { support_of(votes[k], votes) <= most }
+    invariant first <= at and every k in 0..first { support_of(votes[k], votes) < most }
+
     // Labels can only be compared, so each is counted where it first appears. Looking backward
     // keeps a long word with few labels from taking quadratic time.
     if votes[..at].find_last_where(earlier => agree(earlier, vote)) is not none { continue }
@@ -66,6 +131,7 @@ fn elect<L: Equal + Copy + Owned>(votes: [Tag<L>]) -> Tag<L> {
     if count > most { (first, most) = (at, count) }
   }
 
+  prove votes.find_where(vote => is_leading(vote, votes)) == first
   :marked(opening, label) = votes[first] else return :outside
   if not is_label(label) { return :outside }
   marks_end =
@@ -75,6 +141,8 @@ fn elect<L: Equal + Copy + Owned>(votes: [Tag<L>]) -> Tag<L> {
 
 // Whether two tags vote for the same label, or both for outside, as a bad label does.
 fn agree<L: Equal + Owned>(a: Tag<L>, b: Tag<L>) -> Bool {
+  claim result == (choice_of(a) == choice_of(b))
+
   if a is :marked(_, label) and is_label(label) {
     b is :marked(_, other) and other == label
   } else {
@@ -88,6 +156,8 @@ fn has_good_label<L: Equal + Owned>(tag: Tag<L>) -> Bool {
 
 // Whether a word's counted pieces are neither all outside, nor all in one span.
 fn is_disputed<L: Equal + Owned>(votes: [Tag<L>]) -> Bool {
+  claim result == not is_unanimous(votes)
+
   if votes.all(vote => vote is :outside) { return false }
   not (has_good_label(votes[0]) and every boundary in 1..votes.size { is_crossed(votes, boundary) })
 }
