@@ -197,7 +197,72 @@ pub proof fn unlisted_spans_go_back(
   }
 }
 
-// The harms of gathering.
+// The harms of spreading and gathering.
+
+// Spans that are spread come back in order, as they were or just as listed, with nothing repaired
+// or disputed. `tags` may have anything on the masked pieces. By its own first claim, `gather`
+// accepts any words and pieces that `spread` did.
+pub proof fn spread_spans_come_back(
+  spans: [Span<Text>],
+  tags: [Tag<Text>],
+  words: [Extent],
+  pieces: [Extent],
+  convention: Convention,
+  mode: Mode,
+  policy: Policy,
+) {
+  require tags.size == pieces.size
+  claim if spread(spans, words, pieces, convention, mode) returns there
+      and (every at, tag in there.tags { tag is none or tag == tags[at] })
+      and gather(tags, words, pieces, convention, mode, policy) returns back {
+    is_layout(back.spans, words.size)
+      and tagging.are_as_listed(back.spans, spans, there.trims)
+      and back.repairs.is_empty()
+      and back.disputed.is_empty()
+      and back.unseen == there.unseen
+  }
+
+  if spread(spans, words, pieces, convention, mode) returns there
+      and (every at, tag in there.tags { tag is none or tag == tags[at] })
+      and gather(tags, words, pieces, convention, mode, policy) returns back {
+    owners = tagging.owners_of(words, pieces, mode)
+    holders = tagging.present(owners)
+    seen = tagging.seen_of(words.size, holders)
+    voted = seen.map(word => tagging.elected(tagging.votes_for(word, tags, owners)))
+    counted = tagging.align(words, pieces, mode)
+    tagging.spread_tags_are_elected(
+      spans, there.tags, tags, counted, owners, words.size, convention,
+    )
+
+    repaired = repair(voted, convention, policy)
+    prove repaired.tags == voted
+    prove repaired.repairs.is_empty() by {
+      if repaired.repairs.first() is some(change) { prove change.was == change.now }
+    }
+
+    filter_none(seen, word => not tagging.is_unanimous(tagging.votes_for(word, tags, owners)))
+    tagging.runs_are_what_is_kept(back.spans, repaired.spans, spans, voted, seen, words.size)
+    tagging.kept_spans_are_as_listed(back.spans, spans, there.trims, seen, holders)
+  }
+}
+
+// In either mode, a word is listed as unseen just if no piece belongs to it.
+pub proof fn unseen_words_have_no_piece(
+  spans: [Span<Text>],
+  words: [Extent],
+  pieces: [Extent],
+  convention: Convention,
+  mode: Mode,
+  word: Int,
+) {
+  require 0 <= word < words.size
+  claim if spread(spans, words, pieces, convention, mode) returns there {
+    there.unseen.has(word) == every piece in pieces { not tagging.belongs_to(piece, word, words) }
+  }
+
+  tagging.first_piece_counts(word, words, pieces, mode)
+  prove range_list(0, words.size)[word] == word
+}
 
 // Whatever the model predicts, the spans can be encoded, and start and end on seen words.
 pub proof fn gathered_spans_are_accepted(

@@ -26,6 +26,7 @@ part src/proofs/counting
 part src/proofs/grouping
 part src/proofs/owning
 part src/proofs/placing
+part src/proofs/returning
 part src/proofs/runs
 part src/proofs/searching
 part src/proofs/sifting

@@ -8,11 +8,11 @@ pub type Mode =
   | all    // Every one.
 
 // A piece that counts, by its position among all the pieces, and the word that it belongs to.
-data Counted { at: Size, word: Size }
+internal data Counted { at: Size, word: Size }
 
 // Returns the pieces that count, in order. Neither division goes back, so their words are in order
 // too, and the pieces of each word stand together.
-fn align(words: [Extent], pieces: [Extent], mode: Mode) -> List<Counted> fails OutOfOrder {
+internal fn align(words: [Extent], pieces: [Extent], mode: Mode) -> List<Counted> fails OutOfOrder {
   claim succeeds == (is_division(words) and is_division(pieces))
   claim if fails first { is_first_bad_extent(first, words, pieces) }
   claim if succeeds { are_counted(result, owners_of(words, pieces, mode)) }

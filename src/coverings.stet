@@ -99,3 +99,28 @@ pub spec fn is_first_merge<L: Equal + Owned>(
       }
     }
 }
+
+// What the trims say is left of the span at `index`. That's all of it, if it isn't listed.
+pub spec fn as_listed<L: Owned>(index: Int, spans: [Span<L>], trims: [Trim<L>]) -> Span<L>? {
+  require 0 <= index < spans.size
+
+  if trims.first_where(each => each.index == index) is some(listed) {
+    listed.kept
+  } else {
+    spans[index]
+  }
+}
+
+// Whether `back` has what the trims say is left of each span, and nothing else.
+pub spec fn are_as_listed<L: Equal + Owned>(
+  back: [Span<L>],
+  spans: [Span<L>],
+  trims: [Trim<L>],
+) -> Bool {
+  (every span in back {
+    any index in 0..spans.size { as_listed(index, spans, trims) == span }
+  })
+    and every index in 0..spans.size {
+      if as_listed(index, spans, trims) is some(span) { back.has(span) }
+    }
+}

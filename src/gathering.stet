@@ -37,7 +37,8 @@ pub fn gather<L: Equal + Copy + Owned>(
 
   claim succeeds == (tags.size == pieces.size and is_division(words) and is_division(pieces))
   claim if succeeds {
-    is_renumbered(result, repair(word_tags, convention, policy), seen_words)
+    repair(word_tags, convention, policy) returns _
+      and is_renumbered(result, repair(word_tags, convention, policy), seen_words)
   }
 
   claim if succeeds {
@@ -75,15 +76,17 @@ pub fn gather<L: Equal + Copy + Owned>(
     )
   }
 
-  voted = seen.map(word => elect(votes_of(word, votes, counted)))
-  prove voted == word_tags
-  repaired = repair(voted, convention, policy)
   disputed = seen.filter(word => is_disputed(votes_of(word, votes, counted)))
   proof filter_same(
     seen,
     word => is_disputed(votes_of(word, votes, counted)),
     word => not is_unanimous(votes_for(word, tags, owners)),
   )
+
+  prove disputed == seen_words.filter(word => not is_unanimous(votes_for(word, tags, owners)))
+  voted = seen.map(word => elect(votes_of(word, votes, counted)))
+  prove voted == word_tags
+  repaired = repair(voted, convention, policy)
   spans = repaired.spans.map(span => over_words(span, seen))
   proof gathered_spans_can_be_encoded(
     spans, repaired.spans, repaired.tags, seen, words.size, convention,

@@ -103,3 +103,19 @@ proof fn present_items_are_counted<T: Exact>(items: [T?], counted: [Counted]) {
     }
   }
 }
+
+// If a word has any piece, its first counts in both modes.
+internal proof fn first_piece_counts(word: Int, words: [Extent], pieces: [Extent], mode: Mode) {
+  spec owners = owners_of(words, pieces, mode)
+  claim present(owners).has(word) == any piece in pieces { belongs_to(piece, word, words) }
+
+  prove every piece in pieces {
+    (owner_of(piece, words) == word) == belongs_to(piece, word, words)
+  } by {
+    owner_is_unique(piece, word, words)
+  }
+
+  if pieces.find_where(piece => owner_of(piece, words) == word) is some(at) {
+    prove owners[at] == word
+  }
+}
