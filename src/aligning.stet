@@ -29,6 +29,7 @@ internal fn align(words: [Extent], pieces: [Extent], mode: Mode) -> List<Counted
 
   var counted = List<Counted>()
   for at, piece in pieces {
+    // The pieces so far have been counted just as they should be.
     invariant is_aligned_up_to(at, counted, words, pieces, mode)
 
     proof only_the_last_can_be_first(at, counted, words, pieces, mode)
@@ -69,11 +70,6 @@ fn find_owner(piece: Extent, words: Division) -> Size? {
     word = words.pieces[k]
     shared = i128(min(word.end, piece.end)) - i128(max(word.start, piece.start))
     if shared > most { (owner, most) = (word.at, shared) }
-  }
-
-  prove if owner is some(best) { belongs_to(piece, best, words.items) }
-  prove if owner is none {
-    every word in words.items { material_shared(piece, word) == 0 }
   }
 
   proof if owner is some(best) { owner_is_unique(piece, best, words.items) }

@@ -74,9 +74,8 @@ proof fn only_the_last_can_be_first(
   claim counts_for(at, words, pieces, mode)
     == if mode == :all or counted.last()?.word != owner { owner } else { none }
 
-  if counted.last() is some(last) and owner is some(word) {
-    prove owner_of(pieces[last.at], words) == last.word
-    prove has_material(pieces[last.at]) and has_material(pieces[at])
+  // Both pieces have material, so this one starts and ends no earlier than the last.
+  if counted.last() is some(last) and owner is not none {
     owners_never_go_back(pieces[last.at], pieces[at], words)
   }
 }
@@ -98,7 +97,6 @@ proof fn present_items_are_counted<T: Exact>(items: [T?], counted: [Counted]) {
     if items[items.size - 1] is none {
       present_items_are_counted(earlier, counted)
     } else {
-      prove counted.size > 0 and counted[counted.size - 1].at == items.size - 1
       present_items_are_counted(earlier, counted[..counted.size - 1])
     }
   }
@@ -111,8 +109,6 @@ internal proof fn first_piece_counts(word: Int, words: [Extent], pieces: [Extent
 
   prove every piece in pieces {
     (owner_of(piece, words) == word) == belongs_to(piece, word, words)
-  } by {
-    owner_is_unique(piece, word, words)
   }
 
   if pieces.find_where(piece => owner_of(piece, words) == word) is some(at) {

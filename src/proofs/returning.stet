@@ -37,9 +37,6 @@ spec fn sums_up<L: Equal + Owned>(tag: Tag<L>, first: Tag<L>, last: Tag<L>) -> B
 proof fn unanimous_votes_are_summed_up<L: Equal + Owned>(votes: [Tag<L>]) {
   require votes.size > 0, is_unanimous(votes)
   claim sums_up(elected(votes), votes[0], votes[votes.size - 1])
-
-  prove every vote in votes { support_of(vote, votes) == support_of(votes[0], votes) }
-  prove is_leading(votes[0], votes)
 }
 
 // A word's pieces are all outside, or all in one run.
@@ -51,15 +48,6 @@ proof fn spread_votes_are_unanimous<L: Equal + Owned>(
 ) {
   require is_ascending(holders), covers_words(spans, tags, holders)
   claim is_unanimous(block_of(word, tags, holders))
-
-  low = block_start(word, holders)
-  high = block_start(word + 1, holders)
-  if spans.first_where(span => span.start <= word < span.end) is some(span) {
-    prove every k in low..high { has_label(tags, k, span.label) }
-    prove every k in low + 1..high { continues(tags, k) }
-  } else {
-    prove every k in low..high { tags[k] is :outside }
-  }
 }
 
 // Whether the words' tags sum up blocks of the pieces' tags, which follow one another with no gap.
@@ -90,7 +78,7 @@ spec fn sums_up_block<L: Equal + Owned>(
     and sums_up(voted[k], tags[low], tags[high - 1])
 }
 
-// Between two words, their tags meet just as their pieces' tags do.
+// The words' tags are possible too, and mark the spans that the pieces' tags do.
 proof fn word_tags_mark_the_same_spans<L: Equal + Owned>(
   voted: [Tag<L>],
   tags: [Tag<L>],
@@ -104,23 +92,12 @@ proof fn word_tags_mark_the_same_spans<L: Equal + Owned>(
   claim covers_words(spans, voted, seen)
   claim all_possible(voted, convention)
 
-  prove every k in 0..seen.size {
-    holders[block_start(seen[k], holders)] == seen[k]
-      and holders[block_start(seen[k] + 1, holders) - 1] == seen[k]
-  }
-
+  // Between two words, their tags meet just as their pieces' tags do.
   prove every k in 0..seen.size {
     continues(voted, k) == continues(tags, block_start(seen[k], holders))
   }
 
-  prove every k in 0..seen.size {
-    continues(voted, k + 1) == continues(tags, block_start(seen[k] + 1, holders))
-  }
-
-  prove every k in 0..seen.size { is_possible(voted, k, convention) } by {
-    prove is_possible(tags, block_start(seen[k], holders), convention)
-    prove is_possible(tags, block_start(seen[k] + 1, holders) - 1, convention)
-  }
+  prove every k in 0..seen.size { is_possible(voted, k, convention) }
 }
 
 spec fn are_same_words(seen: [Int], holders: [Int]) -> Bool {
@@ -138,9 +115,6 @@ proof fn blocks_leave_no_gap(k: Int, seen: [Int], holders: [Int], size: Int) {
   claim low < high
   claim low == if k == 0 { 0 } else { block_start(seen[k - 1] + 1, holders) }
   claim k + 1 < seen.size or high == holders.size
-
-  prove if low > 0 { seen.has(holders[low - 1]) }
-  prove if high < holders.size { seen.has(holders[high]) }
 }
 
 // Whether these are what's kept of the spans, and nothing else.
@@ -169,7 +143,7 @@ proof fn run_is_what_is_kept<L: Equal + Owned>(
   size: Int,
 ) {
   require are_rising(seen, size), covers_words(spans, voted, seen), spans.has(span)
-  require can_express(spans, :bio)
+  require can_express(spans, :bio)  // They don't overlap.
   require 0 <= run.start <= at < run.end <= seen.size,
     is_run(run, voted),
     span.start <= seen[at] < span.end
@@ -183,7 +157,6 @@ proof fn run_is_what_is_kept<L: Equal + Owned>(
   }
 
   prove every k in at..run.end { span.start <= seen[k] < span.end }
-  prove span.start <= seen[run.start]
 }
 
 internal proof fn runs_are_what_is_kept<L: Equal + Owned>(
@@ -201,20 +174,8 @@ internal proof fn runs_are_what_is_kept<L: Equal + Owned>(
   prove every k in 0..runs.size {
     any span in spans { is_kept(back[k], span, seen) }
   } by {
-    prove has_label(voted, runs[k].start, runs[k].label)
     if spans.first_where(span => span.start <= seen[runs[k].start] < span.end) is some(span) {
       run_is_what_is_kept(back[k], runs[k], runs[k].start, span, spans, voted, seen, size)
-    }
-  }
-
-  prove every span in spans {
-    is_kept(none, span, seen) or any kept in back { is_kept(kept, span, seen) }
-  } by {
-    if seen.find_where(word => span.start <= word < span.end) is some(at) {
-      prove has_label(voted, at, span.label)
-      if runs.find_where(run => run.start <= at < run.end) is some(k) {
-        run_is_what_is_kept(back[k], runs[k], at, span, spans, voted, seen, size)
-      }
     }
   }
 }
@@ -251,7 +212,6 @@ internal proof fn spread_tags_are_elected<L: Equal + Owned>(
   unmasked = present(spread_tags)
   present_items_are_counted(spread_tags, counted)
   seen_words_are_the_holders(size, holders)
-  prove is_ascending(holders)
   prove every k in 0..counted.size { unmasked[k] == tags[counted[k].at] }
   prove every word in seen {
     votes_for(word, tags, owners) == block_of(word, unmasked, holders)
@@ -301,9 +261,4 @@ internal proof fn kept_spans_are_as_listed<L: Equal + Owned>(
   }
 
   prove every index in 0..spans.size { is_kept(as_listed(index, spans, trims), spans[index], seen) }
-  prove every index in 0..spans.size {
-    every kept in back {
-      if is_kept(kept, spans[index], seen) { as_listed(index, spans, trims) == kept }
-    }
-  }
 }

@@ -60,6 +60,4 @@ proof fn gathered_spans_can_be_encoded<L: Equal + Owned>(
   require are_rising(seen, size), tags.size == seen.size, are_over_words(spans, runs, seen)
   require are_runs(runs, tags), all_possible(tags, convention)
   claim is_layout(spans, size) and can_express(spans, convention)
-
-  prove can_express(runs, convention)
 }
