@@ -89,7 +89,7 @@ fn place<L: Equal + Copy + Owned>(
   counted: [Counted],
   convention: Convention,
 ) -> List<Span<L>> fails Loss<L> {
-  proved require are_in_order(counted), is_layout(spans, Int.max_value())
+  proved require are_in_order(counted), follow_in_turn(spans)
   claim succeeds == none_merge(spans, holders_of(counted), convention)
   claim if fails first {
     is_first_merge(first, spans, holders_of(counted), convention)

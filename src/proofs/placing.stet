@@ -2,6 +2,13 @@
 
 part of tagging
 
+// Whether the spans each have some words, are in order, and don't overlap.
+spec fn follow_in_turn<L: Owned>(spans: [Span<L>]) -> Bool {
+  (every span in spans { span.start < span.end }) and every k in 0..spans.size {
+    every j in 0..k { spans[j].end <= spans[k].start }
+  }
+}
+
 // Whether `moved` has just the counted pieces of the span's words.
 spec fn is_moved<L: Equal + Owned>(moved: Span<L>, span: Span<L>, counted: [Counted]) -> Bool {
   0 <= moved.start < moved.end <= counted.size
@@ -65,7 +72,7 @@ proof fn only_the_last_can_merge<L: Equal + Owned>(
   counted: [Counted],
   convention: Convention,
 ) {
-  require are_in_order(counted), is_layout(spans, Int.max_value()), 0 <= k < spans.size
+  require are_in_order(counted), follow_in_turn(spans), 0 <= k < spans.size
   require is_moved(moved, spans[k], counted), is_last_placed(last, previous, spans[..k], counted)
 
   spec holders = holders_of(counted)
