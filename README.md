@@ -1,5 +1,5 @@
 # tagging
-Converts between a tag on every item (`B-PER I-PER O`) and labeled spans (`PER 0..2`). It also repairs impossible sequences of tags, and carries spans across to another division of the same material, such as from words to word pieces. Items can be anything, since only their positions matter. A label can be any value that owns its data, can be copied and has `==`. One that doesn't equal itself, such as NaN, is a `:bad_label`: encoding reports it as a loss, `decode` refuses it, and `repair` puts its item outside.
+Converts between a tag on every item (`B-PER I-PER O`) and labeled spans (`PER 0..2`). It also repairs impossible sequences of tags, and carries spans across to another division of the same material, such as from words to word pieces. For a model that reads pieces, it spreads spans over them as training tags, and gathers its predictions back. Items can be anything, since only their positions matter. A label can be any value that owns its data, can be copied and has `==`. One that doesn't equal itself, such as NaN, is a `:bad_label`: encoding reports it as a loss, `decode` refuses it, `repair` puts its item outside, and in `gather` it votes for outside.
 
 Add it with `stet add DIR local/tagging`, where DIR is this folder.
 
@@ -36,6 +36,8 @@ demo/main.stet is a longer program. Positions count from 0, and every `end` is e
 | `encode_lossy(spans, size, convention)` | Returns the `tags` that it can, and all the `losses`. |
 | `repair(tags, convention, policy)` | Returns possible `tags`, their `spans`, and the `repairs`, one for each tag that changed. It never fails. |
 | `carry(spans, source, target, edges)` | Returns the `spans` over the target's items, and the `adjustments`, one for each span whose edges didn't match. |
+| `spread(spans, words, pieces, convention, mode)` | Returns the `tags`, one for each piece or none where it's masked, the `trims`, one for each span that was trimmed or dropped, and the `unseen` words. |
+| `gather(tags, words, pieces, convention, mode, policy)` | Takes a tag for every piece, and returns the `spans` over the words, the `repairs`, and the `disputed` and `unseen` words. |
 | `parse_tags(texts)`, `parse_tag(text)` | Read tags such as `B-PER`, in the letters of BIOES, BILOU or BMES. |
 | `tag.spelled(letters)` | Writes a tag in `:bioes` (as `"{tag}"` does), `:bilou` or `:bmes`. |
 | `span.of(items)` | Returns the items that a span covers. |
@@ -76,6 +78,35 @@ A span's edges match if the target items that share its material start and end j
 
 A span that's left with no item is dropped, and listed. If your tokenizer counts the space before a word as part of its piece, trim those extents first, or no such word will match.
 
+## Spreading and gathering
+```stet
+import local/tagging { Extent, Span }
+
+fn main() {
+  // "Ada Lovelace", and the pieces "[CLS]", "Ada", " Love" and "lace".
+  words = [Extent { start: 0, end: 3 }, Extent { start: 4, end: 12 }]
+  pieces = [(0, 0), (0, 3), (3, 8), (8, 12)].map(((start, end)) => Extent { start, end })
+
+  // For training, tag each word's first piece, and mask the rest.
+  training = tagging.spread([Span { start: 0, end: 2, label: "PER" }], words, pieces, :bio, :first)
+  for trim in training.trims { Console.print("{trim}") }  // None here, as no word is unseen.
+  Console.print(training.tags.map(tag => tag?.spelled() else "-").join(" "))  // - B-PER I-PER -
+
+  // For prediction, let all of a word's pieces vote.
+  predicted = tagging.parse_tags(["O", "B-PER", "I-PER", "I-LOC"])
+  gathered = tagging.gather(predicted, words, pieces, :bio, :all, :keep)
+  Console.print("{gathered.spans}, disputed: {gathered.disputed}")  // [PER 0..2], disputed: [1]
+}
+```
+
+`words` and `pieces` are extents, as in carrying, but their edges needn't match. A piece belongs to the word with which it shares the most material, the earliest on a tie, or to none if it shares none. A word with no piece is *unseen*. Under `:first` only each word's first piece counts, and under `:all` every piece that belongs to a word.
+
+`spread` tags the pieces that count as one sequence. A span whose first or last word is unseen is trimmed to run from its first seen word to its last, or dropped if it has none. Its `Trim` has its `index`, and the span of words that's `kept`. The call refuses whatever `encode` would over the words, and then, in IO, the leftmost two spans that would merge because only unseen words part them.
+
+`gather` ignores the pieces that don't count. A seen word gets the label that most of its counted pieces have, outside included, and the first on a tie. It marks a start if the first piece with that label does, and an end if the last one does. The seen words' tags are then repaired as one sequence, so a span may run across unseen words, but never starts or ends on one. A word is *disputed* unless its counted pieces are all outside, or all have one good label, with no start marked after the first and no end before the last. Every position is among all the words.
+
+Both calls first fail with `OutOfRange` for a span, or with `WrongCount` if the number of tags isn't the number of pieces. Next comes `OutOfOrder`, with the words as the source and the pieces as the target, and last a `Loss`.
+
 ## What's proved
 Encoding:
 - Spans that are in order, have items and don't overlap come back exactly from `encode` and `decode`, even neighbors with the same label. The exception is those neighbors in IO, which `encode` refuses.
@@ -96,20 +127,29 @@ Carrying:
 - Only an expansion that's listed takes material of a source item outside the span. Two spans that didn't overlap only do so afterward if both are listed as expanded.
 - A span that isn't listed can be carried back, and then has the items that it had, apart from any empty ones at its edges.
 
+Spreading and gathering:
+- `spread` masks exactly the pieces that don't count. The other tags are a possible sequence, in which each span is one run over just its words' counted pieces, and the rest are outside. It lists exactly the spans that are trimmed or dropped, in the order given, with what they keep.
+- `gather` returns the spans and repairs that `repair` gives for the seen words' voted tags, by position among all the words, and exactly the disputed words.
+- Both list exactly the words that have no piece. They fail for just the reasons above, in that order, and name the first span, extent or pair at fault, or both numbers.
+- Spans that are spread, and gathered with the same convention and mode, come back in order, exactly or just as listed. Nothing is repaired or disputed, whatever the policy and whatever tags are on the masked pieces.
+- Whatever tags are gathered, `encode` accepts the spans over the words in the same convention, and none starts or ends on an unseen word.
+
 Text and panics:
 - `parse_tag` reads back every tag that `spelled` writes, in all three sets of letters, and accepts no other text. `parse_tags` reads each text in the same way, or names the first that isn't a tag.
 - No call panics, short of running out of memory, if the caller keeps to the two conditions below.
 
 ### Where the proofs stop
 - They're checked for labels of Text. Each call's own claims are also checked for Int and a variant, but not the laws in proved.stet, such as the round trips. Floats and tuples are only tested as labels. So is all that happens to a bad label, which the sentences above leave out.
-- The claims don't hold for NaN, so a program that says `must not panic` can't be proved if it repairs tags whose labels are floats.
-- The proofs rest on the definitions in src/meaning.stet, src/losses.stet, src/policies.stet and src/landings.stet. Those and the tests' models are this package's own reading of the conventions, and weren't compared with another tool.
+- The claims don't hold for NaN, so a program that says `must not panic` can't be proved if it repairs or gathers tags whose labels are floats.
+- The proofs rest on the definitions in src/meaning.stet, src/losses.stet, src/policies.stet, src/landings.stet, src/belonging.stet, src/coverings.stet and src/elections.stet. Those and the tests' models are this package's own reading of the conventions, and weren't compared with another tool.
 - The caller's part is checked at run time, by a panic: `size` can't be negative, and `span.of` needs the span to lie within the items.
 
 ## What's only tested
 - Which letter stands for which mark, the wording of messages, and what `span.of` returns.
-- Speed, on inputs of 200,000 items that would stall a call that took quadratic time.
+- Speed, on inputs of 200,000 items that would stall a call that took quadratic time, and by test/million.stet, which spreads and gathers a million pieces.
 
-The tests also compare `decode`, `encode`, `encode_lossy`, `repair` and `carry` with plain models on every small input, under each convention and policy.
+The tests also compare `decode`, `encode`, `encode_lossy`, `repair` and `carry` with plain models on every small input, under each convention and policy, and `spread` and `gather` on small and drawn inputs.
 
-The calls take linear time, apart from a sort of the spans in encoding and a few binary searches for each span in carrying. With ten million items and four million spans in order, each took under two seconds. With the spans shuffled, encoding took just over two, and carrying about fifteen, so sort a list that long first. Each tag holds a copy of its label.
+Encoding, decoding, repairing and carrying take linear time, apart from a sort of the spans in encoding and a few binary searches for each span in carrying. With ten million items and four million spans in order, each took under two seconds. With the spans shuffled, encoding took just over two, and carrying about fifteen, so sort a list that long first. Each tag holds a copy of its label.
+
+Spreading a million pieces of ordinary text and gathering them again takes about half a second. Both calls compare each piece with every word that it overlaps, and `gather` counts a word's pieces once for each label among them. So the time is quadratic if many pieces all overlap the same many words, or if one word has many pieces with many different labels.
