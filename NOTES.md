@@ -1,7 +1,7 @@
 # Notes
 
 ## Open questions
-- **Is a span resized, in the sense of rule 6, when its pieces have more or less material than its words?** Not when it's spread. There a span is measured in words, so `Ada` on the piece `(Ada` isn't listed, as the ticket's case 7 has it. `carry` measures material, and does list it.
+- **Should renaming in IO merge two touching spans that end up with the same label?** It doesn't. With GPE to LOC, `I-GPE I-LOC` fails with a `Loss` that names both spans. The ticket lets several labels have one new name, and lists no such failure, but `I-LOC I-LOC` is one span, and rule 2 says that nothing is merged silently.
 
 ## Rules that must always hold
 1. Spans that don't overlap come back from a round trip exactly as they were, even neighbors with the same label.
@@ -13,6 +13,8 @@
 7. If I spread spans and gather the result with the same convention and mode, they come back exactly, or trimmed or dropped just as listed. Nothing is repaired or disputed, whatever the policy and whatever tags I put on the masked pieces.
 8. The tags that spread leaves unmasked are a possible sequence.
 9. Whatever the model predicts, strict encoding over the words accepts the gathered spans, in the same convention.
+10. After renaming, an item that was outside stays outside, and every other item has the label that the table gives it, or else its own.
+11. Renaming with an empty table gives a possible sequence back unchanged.
 
 ## Other rules
 - When a span is never finished, its last tag is the impossible one. So `B-PER O` in BIOES names `B-PER`.
@@ -32,6 +34,7 @@
 - A carried span never starts or ends on an empty item. One that has no material at all is a mismatch.
 - Where target items overlap, one that reaches across a span's edge is a mismatch, even if another stops just at that edge.
 - Where items overlap, a span may be listed with the same extent before and after.
+- For rule 6, spreading measures a span in words, and carrying measures it in material. So `Ada` on the piece `(Ada` isn't listed by `spread`, and is by `carry`.
 - Carried spans stay in the order that they were given.
 - A label that doesn't equal itself is reported before any other fault or cause, unless its span is empty. A repair treats its item as outside, so `:join` doesn't reach across it. Carrying never looks at labels.
 
@@ -47,3 +50,9 @@
 - A word is disputed unless its counted pieces are all outside, or all have one good label, with no start marked after the first and no end before the last. So one bad label disputes its word, even on its only piece.
 - A span out of range or a wrong number of tags is reported first, then the words' extents as the source, then the pieces' as the target, and losses last.
 - A million pieces of ordinary text take a few seconds at most.
+
+### Renaming
+- Each label is looked up once, and the first pair that has it as the old label is used. A pair that no tag uses does no harm, even if it has a label that doesn't equal itself.
+- Every span keeps its edges. Where two that touch end up with the same label, IOB1 and IOE1 mark the edge between them, so with GPE to LOC, `I-GPE I-LOC` becomes `I-LOC B-LOC` in IOB1. No other mark changes.
+- Tags that are impossible before renaming fail first, just as in `decode`. Next comes the first span that would get a label that doesn't equal itself, and last the leftmost two that IO would merge. Those two failures are a `Loss`, whose spans have their new labels.
+- A million tags with a table of fifty pairs take a few seconds at most.
