@@ -1,5 +1,5 @@
-// Converts between a tag on every item and labeled spans, repairs impossible sequences of tags, and
-// carries spans across to a different division of the same material.
+// Converts between a tag on every item and labeled spans, repairs impossible sequences of tags,
+// renames their labels, and carries spans across to a different division of the same material.
 
 pub module
 
@@ -22,6 +22,7 @@ part src/spreading
 part src/coverings
 part src/gathering
 part src/elections
+part src/renaming
 part src/proofs/counting
 part src/proofs/grouping
 part src/proofs/owning

@@ -1,7 +1,7 @@
 // Labels that the proofs don't cover: those that may not equal themselves.
 import tagging {
   Convention, Extent, Impossible, Loss, Mark, Policy, Span, Tag, decode, encode, encode_lossy,
-  gather, repair, spread,
+  gather, rename, repair, spread,
 }
 
 const nan = 0.0 / 0.0
@@ -118,5 +118,29 @@ test "a bad label is gathered as outside is, but disputes its word" (drawn: List
       expect Set.of(outcome.disputed) == Set.of(expected.disputed + spoiled)
       expect encode(outcome.spans, words.size, convention) succeeds
     }
+  }
+}
+
+test "a rename names the first span that would get a bad label, even after two that would merge" {
+  tags = [1.0, 2.0, 3.0, 3.0, 4.0].map(label => Tag<F64>.marked(:inside, label))
+  expect rename(tags, each(Convention.io, :iob1, :ioe1), [
+    (1.0, 2.0),
+    (4.0, nan),
+    (3.0, nan),
+  ]) fails Loss { span: Span { start: 2, end: 4, .. }, cause: :bad_label }
+}
+
+test "a bad label does no harm in a pair that isn't used" {
+  tags = [Tag<F64>.marked(:begin, 1.0)]
+  expect rename(tags, :bio, [(nan, 3.0), (1.0, 2.0), (1.0, nan), (2.0, nan)])
+    == [:marked(:begin, 2.0)]
+}
+
+test "an impossible tag comes before a bad new label, and a bad old one can't be renamed" {
+  tags = [Tag<F64>.marked(:begin, 1.0), :marked(:begin, nan)]
+  expect rename(tags, :bio, [(1.0, nan), (nan, 2.0)]) fails Impossible {
+    at: 1,
+    fault: :bad_label,
+    ..,
   }
 }

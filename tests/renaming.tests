@@ -1,0 +1,55 @@
+import tagging { Convention, Impossible, Loss, rename }
+import ./helpers { span, tags }
+
+fn renamed(line: Str, convention: Convention, pairs: [(Str, Str)]) -> Text {
+  owned: List<(Text, Text)> = pairs.map(((from, to)) => (from, to))
+  rename(tags(line), convention, owned).map(tag => tag.spelled()).join(" ")
+}
+
+test "several labels may get the same new one, and one that isn't in the table stays" {
+  expect renamed("B-GPE I-GPE O B-FAC O B-PER", :bio, [("GPE", "LOC"), ("FAC", "LOC")])
+    == "B-LOC I-LOC O B-LOC O B-PER"
+}
+
+test "a table can swap two labels" {
+  expect renamed("B-PER E-PER O S-ORG", :bioes, [("PER", "ORG"), ("ORG", "PER")])
+    == "B-ORG E-ORG O S-PER"
+}
+
+test "a pair that no tag uses does no harm" {
+  expect renamed("I-PERSON B-PERSON O I-LOC", :iob1, [("PERSON", "PER"), ("DATE", "TIME")])
+    == "I-PER B-PER O I-LOC"
+}
+
+test "a label's first pair is used, and its new name isn't looked up again" {
+  expect renamed("I-GPE I-GPE O I-LOC", :io, [("GPE", "LOC"), ("GPE", "ORG"), ("LOC", "PLACE")])
+    == "I-LOC I-LOC O I-PLACE"
+}
+
+test "the tags have to be possible as they stand before renaming" {
+  (line, named) = each(("B-GPE I-LOC", "I-LOC"), ("O I-GPE", "I-GPE"))
+  message = renamed(line, :bio, [("GPE", "LOC")]) catch e { "{e}" }
+  expect message == "{named} at item 1 continues a span that wasn't begun"
+}
+
+test "an empty table changes nothing, and no tags give no tags" {
+  expect renamed("I-PER E-PER O", :ioe2, []) == "I-PER E-PER O"
+  expect renamed("", each(Convention.all), [("GPE", "LOC")]) == ""
+}
+
+test "spans that touch stay apart when they get the same label" {
+  pairs = [("GPE", "LOC")]
+  expect renamed("I-GPE I-GPE I-LOC I-LOC", :iob1, pairs) == "I-LOC I-LOC B-LOC I-LOC"
+  expect renamed("I-GPE I-GPE I-LOC I-LOC", :ioe1, pairs) == "I-LOC E-LOC I-LOC I-LOC"
+  expect renamed("B-GPE I-GPE B-LOC I-LOC", :bio, pairs) == "B-LOC I-LOC B-LOC I-LOC"
+}
+
+test "IO names the leftmost two spans that it would merge, unless a tag is impossible" {
+  pairs = [("GPE", "LOC")]
+  expect renamed("I-GPE I-GPE I-LOC I-GPE", :io, pairs) fails Loss {
+    span: span(2, 3, "LOC"),
+    cause: :merges_with(span(0, 2, "LOC")),
+  }
+
+  expect renamed("I-GPE I-LOC B-PER", :io, pairs) fails Impossible { at: 2, .. }
+}
