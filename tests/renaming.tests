@@ -1,5 +1,5 @@
-import tagging { Convention, Impossible, Loss, rename }
-import ./helpers { span, tags }
+import tagging { Convention, Impossible, Loss, Span, decode, rename }
+import ./helpers { Kind, all_layouts, all_sequences, has_twins, model_tags, span, tags }
 
 fn renamed(line: Str, convention: Convention, pairs: [(Str, Str)]) -> Text {
   owned: List<(Text, Text)> = pairs.map(((from, to)) => (from, to))
@@ -52,4 +52,48 @@ test "IO names the leftmost two spans that it would merge, unless a tag is impos
   }
 
   expect renamed("I-GPE I-LOC B-PER", :io, pairs) fails Impossible { at: 2, .. }
+}
+
+// Every table of `size` pairs.
+fn all_tables(size: Int) -> List<List<(Kind, Kind)>> {
+  if size == 0 { return [[]] }
+  choices = Kind.all.flat_map(from => Kind.all.map(to => (from, to)))
+  all_tables(size - 1).flat_map(before => choices.map(pair => before + [pair]))
+}
+
+test "renamed tags are those of the same spans with their new labels" {
+  convention = each(Convention.all)
+  size = each(0..=5)
+  layouts = all_layouts(size).filter(spans => convention != :io or not has_twins(spans))
+  for pairs in all_tables(each(0..=3)) {
+    // An earlier pair overwrites a later one.
+    var names = Map.of(Kind.all, kind => (kind, kind))
+    for (from, to) in pairs.reversed() { names[from] = to }
+
+    for spans in layouts {
+      given = model_tags(spans, size, convention)
+      expected = spans.map(span => Span { ..span, label: names[span.label] })
+      if convention == :io and has_twins(expected) {
+        expect rename(given, convention, pairs) fails Loss { cause: :merges_with(_), .. }
+      } else {
+        expect rename(given, convention, pairs) == model_tags(expected, size, convention)
+      }
+    }
+  }
+}
+
+test "an impossible sequence fails just as it does in decoding, whatever the table" {
+  convention = each(Convention.all)
+  tables = all_tables(each(0..=2))
+  for sequence in all_sequences(3) {
+    _ = decode(sequence, convention) catch e {
+      for pairs in tables {
+        expect rename(sequence, convention, pairs) fails Impossible {
+          at: e.at,
+          tag: e.tag,
+          fault: e.fault,
+        }
+      }
+    }
+  }
 }
