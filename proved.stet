@@ -1,7 +1,7 @@
 // Laws about several calls. This file is only here for its proofs, and users can't import it.
 import ./tagging {
   Convention, Edges, Extent, Letters, Mode, Policy, Span, Tag, can_express, carry, decode, encode,
-  encode_lossy, gather, is_layout, material_of, parse_tag, repair, spread,
+  encode_lossy, gather, is_layout, material_of, parse_tag, rename, repair, spread,
 }
 
 // Spans that are in order and don't overlap come back exactly. Only IO asks anything more of them.
@@ -280,6 +280,33 @@ pub proof fn gathered_spans_are_accepted(
   }
 }
 
+// The harms of renaming.
+
+// No span is merged, split, moved or dropped, whatever the table.
+pub proof fn renaming_keeps_every_span(
+  tags: [Tag<Text>],
+  convention: Convention,
+  pairs: [(Text, Text)],
+) {
+  claim if rename(tags, convention, pairs) returns renamed {
+    decode(renamed, convention) == decode(tags, convention)
+      .map(span => { Span { ..span, label: tagging.new_label(span.label, pairs) } })
+  }
+
+  if rename(tags, convention, pairs) returns renamed {
+    expected = decode(tags, convention)
+      .map(span => { Span { ..span, label: tagging.new_label(span.label, pairs) } })
+
+    tagging.runs_are_unique(decode(renamed, convention), expected, renamed)
+  }
+}
+
+// With an empty table, a possible sequence is accepted, and comes back unchanged.
+pub proof fn empty_table_changes_nothing(tags: [Tag<Text>], convention: Convention) {
+  require tagging.all_possible(tags, convention)
+  claim rename(tags, convention, []) returns renamed and renamed == tags
+}
+
 // Every tag comes back from its text, in each of the three spellings.
 pub proof fn tags_read_back(tag: Tag<Text>, letters: Letters) {
   claim parse_tag(tag.spelled(letters)) == tag
@@ -306,4 +333,5 @@ fn make_each_call<L: Equal + Copy + Owned>(spans: [Span<L>], items: [Extent]) {
   _ = carry(spans, items, items, :expand)
   _ = spread(spans, items, items, :bio, :all)
   _ = gather(tags, items, items, :bio, :all, :keep)
+  _ = rename(tags, :bio, spans.map(span => (span.label, span.label)))
 }

@@ -23,6 +23,8 @@ part src/coverings
 part src/gathering
 part src/elections
 part src/renaming
+part src/names
+part src/proofs/colliding
 part src/proofs/counting
 part src/proofs/grouping
 part src/proofs/owning

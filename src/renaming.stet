@@ -10,19 +10,47 @@ pub fn rename<L: Equal + Copy + Owned>(
   convention: Convention,
   pairs: [(L, L)],
 ) -> List<Tag<L>> fails Impossible<L> | Loss<L> {
+  spec stays_apart = convention != :io
+    or every at in 0..tags.size { not labels_collide(tags, at, pairs) }
+
+  claim succeeds == (all_possible(tags, convention) and stays_apart)
+  claim if succeeds {
+    have_new_labels(result, tags, pairs) and all_possible(result, convention)
+  }
+
+  claim if succeeds {
+    every at in 0..tags.size { continues(result, at) == continues(tags, at) }
+  }
+
+  claim if fails Impossible(first) { decode(tags, convention) fails own and own == first }
+  claim if fails Loss(first) {
+    all_possible(tags, convention) and is_first_renamed_merge(first, tags, pairs)
+  }
+
   // It's the spans that are renamed, since two that touch may need a mark to keep them apart once
   // they have the same label.
-  spans = decode(tags, convention).map(span => Span { ..span, label: look_up(span.label, pairs) })
+  runs = decode(tags, convention)
+  spans = runs.map(span => Span { ..span, label: look_up(span.label, pairs) })
   if spans.first_where(span => not is_label(span.label)) is some(span) {
     fail Loss { span, cause: :bad_label }
   }
 
-  (kept, losses) = sift(spans, tags.size, convention)
-  if losses.first() is some(loss) { fail loss }
-  write_tags(kept, tags.size, convention)
+  for k in 1..spans.size {
+    if convention == :io and are_twins(spans[k - 1], spans[k]) {
+      prove every at in 0..spans[k].start { not labels_collide(tags, at, pairs) } by {
+        collisions_are_between_spans(runs, tags, pairs, at)
+      }
+
+      fail Loss { span: spans[k], cause: :merges_with(spans[k - 1]) }
+    }
+  }
+
+  write_tags(spans, tags.size, convention)
 }
 
 fn look_up<L: Equal + Copy + Owned>(label: L, pairs: [(L, L)]) -> L {
+  claim result == new_label(label, pairs)
+
   for (from, to) in pairs {
     if from == label { return to }
   }
