@@ -1,5 +1,5 @@
 # tagging
-Converts between a tag on every item (`B-PER I-PER O`) and labeled spans (`PER 0..2`). It also repairs impossible sequences of tags, and carries spans across to another division of the same material, such as from words to word pieces. For a model that reads pieces, it spreads spans over them as training tags, and gathers its predictions back. Items can be anything, since only their positions matter. A label can be any value that owns its data, can be copied and has `==`. One that doesn't equal itself, such as NaN, is a `:bad_label`: encoding reports it as a loss, `decode` refuses it, `repair` puts its item outside, and in `gather` it votes for outside.
+Converts between a tag on every item (`B-PER I-PER O`) and labeled spans (`PER 0..2`). It also repairs impossible sequences of tags, renames their labels, and carries spans across to another division of the same material, such as from words to word pieces. For a model that reads pieces, it spreads spans over them as training tags, and gathers its predictions back. Items can be anything, since only their positions matter. A label can be any value that owns its data, can be copied and has `==`. One that doesn't equal itself, such as NaN, is a `:bad_label`: encoding reports it as a loss, `decode` refuses it, `repair` puts its item outside, `rename` won't give it to a tag, and in `gather` it votes for outside.
 
 Add it with `stet add DIR local/tagging`, where DIR is this folder.
 
@@ -35,6 +35,7 @@ demo/main.stet is a longer program. Positions count from 0, and every `end` is e
 | `encode(spans, size, convention)` | Returns a tag for each of `size` items. The spans may be in any order. Fails with the leftmost `Loss` if one is empty, has a bad label, overlaps another, or would merge with its neighbor. |
 | `encode_lossy(spans, size, convention)` | Returns the `tags` that it can, and all the `losses`. |
 | `repair(tags, convention, policy)` | Returns possible `tags`, their `spans`, and the `repairs`, one for each tag that changed. It never fails. |
+| `rename(tags, convention, pairs)` | Returns the tags with new labels, by a table of `(old, new)` pairs. Fails as `decode` does, or with a `Loss` if a span would get a bad label or merge with its neighbor. |
 | `carry(spans, source, target, edges)` | Returns the `spans` over the target's items, and the `adjustments`, one for each span whose edges didn't match. |
 | `spread(spans, words, pieces, convention, mode)` | Returns the `tags`, one for each piece or none where it's masked, the `trims`, one for each span that was trimmed or dropped, and the `unseen` words. |
 | `gather(tags, words, pieces, convention, mode, policy)` | Takes a tag for every piece, and returns the `spans` over the words, the `repairs`, and the `disputed` and `unseen` words. |
@@ -64,6 +65,26 @@ The policy says what becomes of a run of tags that starts with a stray continuat
 | `:keep` | `B-PER B-LOC O B-ORG` | is a span of its own |
 | `:drop` | `B-PER O O O` | is put outside |
 | `:join` | `B-PER I-PER O B-ORG` | joins a neighbor that only its label parts it from, and is otherwise kept |
+
+## Renaming
+```stet
+import local/tagging
+
+fn main() {
+  tags = tagging.parse_tags(["I-PERSON", "O", "I-GPE", "I-LOC"])
+  pairs: List<(Text, Text)> = [("PERSON", "PER"), ("GPE", "LOC")]
+  Console.print("{tagging.rename(tags, :iob1, pairs)}")  // [I-PER, O, I-LOC, B-LOC]
+
+  // IO can't keep the two places apart.
+  _ = tagging.rename(tags, :io, pairs) catch e { Console.print("{e}") }  // the span LOC 3..4 can't…
+}
+```
+
+Each label is looked up once, so a table can swap two. Its first pair is used, and if it has none, it stays as it is.
+
+Every span keeps its edges. Where two that touch end up with the same label, IOB1 and IOE1 mark the edge between them, and IO fails. If you want them merged in IO, `decode` the tags, relabel the spans and call `encode_lossy`.
+
+The call first fails with `Impossible`, if the tags aren't possible as you gave them. Next comes a `Loss` for the first span that would get a bad label, and last one for the leftmost two spans that IO would merge. The spans in a loss have their new labels.
 
 ## Carrying
 `source` and `target` give each item's extent in the material, in any one unit. Extents may leave gaps or overlap, but fail with `OutOfOrder` if they go backward. Empty ones, such as `[CLS]` at 0..0, may stand anywhere.
@@ -120,6 +141,11 @@ Decoding and repairing:
 - Under every convention, those spans are just the ones that the policy describes, with their labels. A joined span has its first run's label, or in IOE2 its last run's.
 - No policy puts an outside item in a span, only `:drop` takes an item out, and only `:join` relabels one. A span whose own tags are all possible keeps its items and its label, though it may take in a neighbor.
 
+Renaming:
+- `rename` returns a possible sequence, in which an item that was outside stays outside, and every other has the new label of its label's first pair, or else its own. No span is merged, split, moved or dropped.
+- It succeeds exactly when the tags are possible, and in IO, no two spans that touch get the same label. Otherwise it fails just as `decode` does, or else names the leftmost two such spans.
+- With an empty table, a possible sequence comes back unchanged.
+
 Carrying:
 - `carry` puts each span on the items that its policy describes, and lists exactly those whose edges don't match. It fails only for bad input, or for a mismatch under `:refuse`, and always does for those.
 - Its failure names the first span that's out of range, or else the first extent that's out of order in the source, or else in the target. Failing those, it names the first span that doesn't match, with that span's own extent.
@@ -141,15 +167,17 @@ Text and panics:
 ### Where the proofs stop
 - They're checked for labels of Text. Each call's own claims are also checked for Int and a variant, but not the laws in proved.stet, such as the round trips. Floats and tuples are only tested as labels. So is all that happens to a bad label, which the sentences above leave out.
 - The claims don't hold for NaN, so a program that says `must not panic` can't be proved if it repairs or gathers tags whose labels are floats.
-- The proofs rest on the definitions in src/meaning.stet, src/losses.stet, src/policies.stet, src/landings.stet, src/belonging.stet, src/coverings.stet and src/elections.stet. Those and the tests' models are this package's own reading of the conventions, and weren't compared with another tool.
+- The proofs rest on the definitions in src/meaning.stet, src/losses.stet, src/policies.stet, src/landings.stet, src/belonging.stet, src/coverings.stet, src/elections.stet and src/names.stet. Those and the tests' models are this package's own reading of the conventions, and weren't compared with another tool.
 - The caller's part is checked at run time, by a panic: `size` can't be negative, and `span.of` needs the span to lie within the items.
 
 ## What's only tested
 - Which letter stands for which mark, the wording of messages, and what `span.of` returns.
-- Speed, on inputs of 200,000 items that would stall a call that took quadratic time, and by test/million.stet, which spreads and gathers a million pieces.
+- Speed, on inputs of 200,000 items that would stall a call that took quadratic time, by test/million.stet, which spreads and gathers a million pieces, and by test/million_tags.stet, which renames a million tags.
 
-The tests also compare `decode`, `encode`, `encode_lossy`, `repair` and `carry` with plain models on every small input, under each convention and policy, and `spread` and `gather` on small and drawn inputs.
+The tests also compare `decode`, `encode`, `encode_lossy`, `repair`, `rename` and `carry` with plain models on every small input, under each convention and policy, and `spread` and `gather` on small and drawn inputs.
 
 Encoding, decoding, repairing and carrying take linear time, apart from a sort of the spans in encoding and a few binary searches for each span in carrying. With ten million items and four million spans in order, each took under two seconds. With the spans shuffled, encoding took just over two, and carrying about fifteen, so sort a list that long first. Each tag holds a copy of its label.
+
+Renaming searches the table once for each span. A million spans with a table of fifty pairs take about a quarter of a second.
 
 Spreading a million pieces of ordinary text and gathering them again takes about half a second. Both calls compare each piece with every word that it overlaps, and `gather` counts a word's pieces once for each label among them. So the time is quadratic if many pieces all overlap the same many words, or if one word has many pieces with many different labels.
