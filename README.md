@@ -132,8 +132,9 @@ Both calls first fail with `OutOfRange` for a span, or with `WrongCount` if the 
 Encoding:
 - Spans that are in order, have items and don't overlap come back exactly from `encode` and `decode`, even neighbors with the same label. The exception is those neighbors in IO, which `encode` refuses.
 - `encode` succeeds exactly when the spans are in range and the convention can express them, and all of them then come back. Otherwise it names the first span in the list that's out of range, or else fails with the first loss that `encode_lossy` would list.
-- `encode_lossy` goes through the spans by their starts, the longer first, and then in the order given. It tags each that has items and finds them all free, and lists the others in that order, along with each that IO merges into the one before. It tags and lists nothing else.
-- Every loss is about a span that you gave, and its cause is true of the tags. Every span comes back as it was, or is named in a loss, in IO too. There the first of some merged spans is named as the cause of the second's loss. The spans that come back and the losses add up to the number that you gave.
+- `encode_lossy` goes through the spans by their starts, the longer first, and then in the order given. It tags a span unless it's empty, or overlaps one that's already tagged. The losses are just the spans that it skipped, and those that IO merges into the one before, in that same order.
+- Every loss is about a span that you gave, and its cause is true of the tags. The spans that come back and the losses add up to the number that you gave.
+- Every span comes back as it was, or is named in a loss. Where IO merges two, the second is the loss, and the first is only named as its cause.
 
 Decoding and repairing:
 - `decode` succeeds exactly when every tag is possible, and returns just the spans that they mark. Otherwise it names the first impossible tag, and its fault.
@@ -149,7 +150,7 @@ Renaming:
 Carrying:
 - `carry` puts each span on the items that its policy describes, and lists exactly those whose edges don't match. It fails only for bad input, or for a mismatch under `:refuse`, and always does for those.
 - Its failure names the first span that's out of range, or else the first extent that's out of order in the source, or else in the target. Failing those, it names the first span that doesn't match, with that span's own extent.
-- Expanding loses no item that shares the span's material, shrinking takes nothing beyond the span's edges, and a span that isn't listed keeps its extent.
+- Expanding loses no target item that shares the span's material, shrinking takes nothing beyond the span's edges, and a span that isn't listed starts and ends where it did. Its middle isn't compared. So even under `:refuse`, and without being listed, it may lose a word that the target lacks, or take in one that the source lacks.
 - Only an expansion that's listed takes material of a source item outside the span. Two spans that didn't overlap only do so afterward if both are listed as expanded.
 - A span that isn't listed can be carried back, and then has the items that it had, apart from any empty ones at its edges.
 
@@ -162,13 +163,14 @@ Spreading and gathering:
 
 Text and panics:
 - `parse_tag` reads back every tag that `spelled` writes, in all three sets of letters, and accepts no other text. `parse_tags` reads each text in the same way, or names the first that isn't a tag.
-- No call panics, short of running out of memory, if the caller keeps to the two conditions below.
+- No call panics, unless memory runs out, you give a negative `size`, or you call `span.of` with a span that doesn't lie within the items.
 
 ### Where the proofs stop
-- They're checked for labels of Text. Each call's own claims are also checked for Int and a variant, but not the laws in proved.stet, such as the round trips. Floats and tuples are only tested as labels. So is all that happens to a bad label, which the sentences above leave out.
-- The claims don't hold for NaN, so a program that says `must not panic` can't be proved if it repairs or gathers tags whose labels are floats.
+- All of this is proved for Text labels. What each call returns and refuses is also proved for Int and a simple variant, but the further laws in proved.stet, such as the round trips, aren't.
+- Floats and tuples are only tested as labels, and other types aren't tested. The sentences above leave out bad labels, such as NaN, and what happens to those is only tested.
+- Labels are only compared by `==`. If yours can be equal and still differ, as when `==` ignores case, one may replace another in a span without being listed.
+- If your program says `must not panic`, its proof may fail in `repair`, `spread` or `gather` for other types of label. Floats and sets fail in all three, and a record with its own `equals` can fail in `repair` and `gather`.
 - The proofs rest on the definitions in src/meaning.stet, src/losses.stet, src/policies.stet, src/landings.stet, src/belonging.stet, src/coverings.stet, src/elections.stet and src/names.stet. Those and the tests' models are this package's own reading of the conventions, and weren't compared with another tool.
-- The caller's part is checked at run time, by a panic: `size` can't be negative, and `span.of` needs the span to lie within the items.
 
 ## What's only tested
 - Which letter stands for which mark, the wording of messages, and what `span.of` returns.
