@@ -30,3 +30,99 @@ fn main() {
   Console.print("{tagging.repair(tags, :bio, :keep).tags}")
 }
 END
+
+every_call=$(cat <<'END'
+import local/tagging { Extent, Span }
+
+type Kind = person | place
+
+type Caseless { name: Text }
+
+Caseless is Equal {
+  fn equals(self, other: Self) -> Bool { @name.equals_no_case_ascii(other.name) }
+}
+
+Caseless is Shown {
+  fn text(self) -> Text { @name }
+}
+
+// Its `==` keeps none of the usual laws.
+type Lawless { rank: Int }
+
+Lawless is Equal {
+  fn equals(self, other: Self) -> Bool { @rank != 0 and @rank <= other.rank }
+}
+
+Lawless is Shown {
+  fn text(self) -> Text { "{@rank}" }
+}
+
+// Returns the first tag that each call wrote, and the size of each span that one found. It indexes
+// the answers and has a claim of its own, since both make a release look further into the package.
+fn make_every_call<L: Equal + Copy + Owned + Shown>(label: L, words: [Extent]) -> List<Text> {
+  require words.size >= 2
+  claim if succeeds { result.count(line => line.is_empty()) < result.size }
+
+  spans = [Span { start: 0, end: 2, label }]
+  tags = tagging.encode(spans, words.size, :bio)
+  lossy = tagging.encode_lossy(spans, words.size, :bio).tags
+  training = tagging.spread(spans, words, words, :bio, :all).tags
+  renamed = tagging.rename(tags, :bio, [(label, label)])
+  repaired = tagging.repair(tags, :bio, :keep)
+  carried = tagging.carry(spans, words, words, :refuse)
+  gathered = tagging.gather(tags, words, words, :bio, :all, :keep)
+
+  var lines: List<Text> = ["tags:"]
+  for tag in [tags[0], lossy[0], training[0] else :outside, renamed[0], repaired.tags[0]] {
+    lines.push(tag.spelled())
+  }
+
+  for span in tagging.decode(tags, :bio) { lines.push("{span.of(words).size}") }
+  for span in repaired.spans { lines.push("{span.of(words).size}") }
+  for span in carried.spans { lines.push("{span.of(words).size}") }
+  for span in gathered.spans { lines.push("{span.of(words).size}") }
+  lines
+}
+
+fn try_label<L: Equal + Copy + Owned + Shown>(label: L) {
+  words = [Extent { start: 0, end: 3 }, Extent { start: 4, end: 12 }]
+  lines = make_every_call(label, words) catch e { return Console.print("{e}") }
+  tag = "B-{label}"
+  if lines != ["tags:", tag, tag, tag, tag, tag, "2", "2", "2", "2"] { Console.print("{lines}") }
+}
+
+fn try_labels() {
+  try_label(0.5)
+  try_label(F32(0.5))
+  try_label(Set<Text>.of(["PER"]))
+  try_label(Map<Text, Text>.of_pairs([("kind", "PER")]))
+  try_label<(Text, F64)>(("PER", 0.5))
+  try_label<List<F64>>([0.5])
+  try_label(Caseless { name: "Per" })
+  try_label(Lawless { rank: 1 })
+  try_label<Text>("PER")
+  try_label(7)
+  try_label(Kind.person)
+  Console.print("{tagging.parse_tags(["B-PER"])}") catch e { Console.print("{e}") }
+}
+END
+)
+
+expect_release '[B-PER]' <<END
+must not panic
+$every_call
+
+fn main() { try_labels() }
+END
+
+# Comparing two values of a recursive type can use up the stack, so this program allows panics.
+expect_release '[B-PER]' <<END
+$every_call
+
+type Nested = leaf(Text) | under(List<Nested>)
+
+fn main() {
+  try_labels()
+  try_label(Nested.under([:leaf("PER")]))
+}
+END
