@@ -15,6 +15,7 @@
 9. Whatever the model predicts, strict encoding over the words accepts the gathered spans, in the same convention.
 10. After renaming, an item that was outside stays outside, and every other item has the label that the table gives it, or else its own.
 11. Renaming with an empty table gives a possible sequence back unchanged.
+12. If my program runs with a type of label, this package doesn't keep it from being released.
 
 ## Other rules
 - When a span is never finished, its last tag is the impossible one. So `B-PER O` in BIOES names `B-PER`.

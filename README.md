@@ -167,13 +167,15 @@ Text and panics:
 
 ### Where the proofs stop
 - All of this is proved for Text labels. What each call returns and refuses is also proved for Int and a simple variant, but the further laws in proved.stet, such as the round trips, aren't.
-- Floats and tuples are only tested as labels, and other types aren't tested. The sentences above leave out bad labels, such as NaN, and what happens to those is only tested.
+- Other types of label are only tested: floats and tuples on drawn inputs, and sets, maps and records with their own `equals` on one input for each call. The sentences above leave out bad labels, such as NaN, and what happens to those is only tested.
 - Labels are only compared by `==`. If yours can be equal and still differ, as when `==` ignores case, one may replace another in a span without being listed.
-- If your program says `must not panic`, its proof may fail in `repair`, `spread` or `gather` for other types of label. Floats and sets fail in all three, and a record with its own `equals` can fail in `repair` and `gather`.
+- Your own release proves that no call panics with your labels. If your program says `must not panic`, that covers your label's `==` too, so there it can't be a recursive type, or have an `equals` that may panic.
+- Your own proofs can rely, with any label, on how many tags a call returns, and on its spans lying within the items. The other claims may be false of a label such as NaN, or too hard to prove for it.
 - The proofs rest on the definitions in src/meaning.stet, src/losses.stet, src/policies.stet, src/landings.stet, src/belonging.stet, src/coverings.stet, src/elections.stet and src/names.stet. Those and the tests' models are this package's own reading of the conventions, and weren't compared with another tool.
 
 ## What's only tested
 - Which letter stands for which mark, the wording of messages, and what `span.of` returns.
+- That a program can be released whatever its labels, even if it says `must not panic`. test/release.sh releases programs that make every call with twelve types of label.
 - Speed, on inputs of 200,000 items that would stall a call that took quadratic time, by test/million.stet, which spreads and gathers a million pieces, and by test/million_tags.stet, which renames a million tags.
 
 The tests also compare `decode`, `encode`, `encode_lossy`, `repair`, `rename` and `carry` with plain models on every small input, under each convention and policy, and `spread` and `gather` on small and drawn inputs.

@@ -3,6 +3,9 @@
 
 pub module
 
+// An importer's release proves this line again for its own labels, of which the claims about labels
+// may be false, as they are of NaN. So each guard follows from a `require` or a short claim that
+// only speaks of positions, and there's no `proved require`. test/release.sh checks that.
 must not panic
 
 part src/tags
@@ -58,6 +61,7 @@ OutOfRange is Shown {
 }
 
 fn check_ranges<L: Owned>(spans: [Span<L>], size: Int) fails OutOfRange {
+  claim if succeeds { spans.all(span => 0 <= span.start <= span.end <= size) }
   claim succeeds == are_in_range(spans, size)
   claim if fails first { is_first_out_of_range(first, spans, size) }
 

@@ -20,6 +20,7 @@ internal fn align(words: [Extent], pieces: [Extent], mode: Mode) -> List<Counted
     holders_of(result) == present(owners_of(words, pieces, mode))
   }
 
+  claim if succeeds { result.all(piece => piece.at < pieces.size) }
   claim if succeeds {
     every piece in result { piece.word < words.size }
   }
@@ -78,24 +79,36 @@ fn find_owner(piece: Extent, words: Division) -> Size? {
 
 // Returns how many of the counted pieces belong to words before this one.
 fn count_before(word: Int, counted: [Counted]) -> Int {
-  proved require are_in_order(counted)
   claim 0 <= result <= counted.size
-  claim every k in 0..counted.size { (k < result) == (counted[k].word < word) }
+  claim if are_in_order(counted) {
+    every k in 0..counted.size { (k < result) == (counted[k].word < word) }
+  }
 
   counted.partition_point(piece => piece.word < word)
 }
 
-// Returns those of the `size` words that are seen, and those that aren't.
-fn split_words(size: Size, counted: [Counted]) -> (List<Int>, List<Int>) {
-  proved require are_in_order(counted)
-  claim result.0 == seen_of(size, holders_of(counted)) and are_rising(result.0, size)
-  claim result.1 == unseen_of(size, holders_of(counted))
+// A seen word, whose pieces are the counted ones from `low` up to `high`.
+data Block { word: Size, low: Size, high: Size } where low < high
 
-  var seen = List<Int>(), unseen = List<Int>()
+// Returns those of the `size` words that are seen, and those that aren't.
+fn split_words(size: Size, counted: [Counted]) -> (List<Block>, List<Int>) {
+  claim result.0.all(block => block.word < size and block.high <= counted.size)
+  claim every k in 0..result.0.size {
+    every j in 0..k { result.0[j].word < result.0[k].word }
+  }
+
+  claim if are_in_order(counted) {
+    words_of(result.0) == seen_of(size, holders_of(counted))
+      and result.1 == unseen_of(size, holders_of(counted))
+      and every block in result.0 { is_block(block.low, block.high, block.word, counted) }
+  }
+
+  var seen = List<Block>(), unseen = List<Int>()
   for word in 0..size {
-    has_pieces = count_before(word, counted) < count_before(word + 1, counted)
-    prove has_pieces == holders_of(counted).has(word)
-    if has_pieces { seen.push(word) } else { unseen.push(word) }
+    low = count_before(word, counted)
+    high = count_before(word + 1, counted)
+    prove if are_in_order(counted) { (low < high) == holders_of(counted).has(word) }
+    if low < high { seen.push(Block { word, low, high }) } else { unseen.push(word) }
   }
 
   (seen, unseen)

@@ -47,6 +47,10 @@ pub fn carry<L: Copy + Owned>(
   target: [Extent],
   edges: Edges,
 ) -> Carried<L> fails OutOfRange | OutOfOrder | Mismatch {
+  claim if succeeds {
+    result.spans.all(span => 0 <= span.start < span.end <= target.size)
+  }
+
   claim succeeds
     == (are_in_range(spans, source.size)
       and is_division(source)

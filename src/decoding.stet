@@ -24,6 +24,7 @@ Impossible<L: Shown + Owned> is Shown {
 pub fn decode<L: Equal + Copy + Owned>(tags: [Tag<L>], convention: Convention) -> List<Span<L>>
     fails Impossible<L> {
   claim succeeds == all_possible(tags, convention)
+  claim if succeeds { result.all(span => 0 <= span.start < span.end <= tags.size) }
   claim if succeeds { are_runs(result, tags) }
   claim if fails first {
     0 <= first.at < tags.size
@@ -47,6 +48,7 @@ pub fn decode<L: Equal + Copy + Owned>(tags: [Tag<L>], convention: Convention) -
 // Returns a span for each run of tags that continue one another, whether or not they're possible.
 // A tag with a bad label is in no run.
 fn read_runs<L: Equal + Copy + Owned>(tags: [Tag<L>]) -> List<Span<L>> {
+  claim result.all(span => 0 <= span.start < span.end <= tags.size)
   claim are_runs(result, tags)
 
   var runs = List<Span<L>>(), start = 0

@@ -77,7 +77,7 @@ data Footprint { extent: Extent, unshared: Extent }
 
 // Returns where the span's pieces lie, or none if it has none.
 fn locate<L: Owned>(span: Span<L>, source: Division) -> Footprint? {
-  proved require 0 <= span.start <= span.end <= source.items.size
+  require 0 <= span.start <= span.end <= source.items.size
   claim result?.extent == material_of(span, source.items)
   claim result?.unshared == unshared_of(span, source.items)
 

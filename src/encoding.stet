@@ -32,7 +32,8 @@ pub fn encode<L: Equal + Copy + Owned>(
   convention: Convention,
 ) -> List<Tag<L>> fails OutOfRange | Loss<L> {
   claim succeeds == (are_in_range(spans, size) and can_express(spans, convention))
-  claim if succeeds { result.size == size and all_possible(result, convention) }
+  claim if succeeds { result.size == size }
+  claim if succeeds { all_possible(result, convention) }
   claim if succeeds { are_runs(left_to_right(spans), result) }
   claim if fails OutOfRange(first) { is_first_out_of_range(first, spans, size) }
   claim if fails Loss(first) {
@@ -53,10 +54,8 @@ pub fn encode_lossy<L: Equal + Copy + Owned>(
 ) -> Encoded<L> fails OutOfRange {
   claim succeeds == are_in_range(spans, size)
   claim if fails first { is_first_out_of_range(first, spans, size) }
-  claim if succeeds {
-    result.tags.size == size and all_possible(result.tags, convention)
-  }
-
+  claim if succeeds { result.tags.size == size }
+  claim if succeeds { all_possible(result.tags, convention) }
   claim if succeeds { result.losses.is_empty() == can_express(spans, convention) }
   claim if succeeds and result.losses.is_empty() { are_runs(left_to_right(spans), result.tags) }
   claim if succeeds and convention != :io {
@@ -81,6 +80,10 @@ pub fn encode_lossy<L: Equal + Copy + Owned>(
 
   check_ranges(spans, size)
   sorted = left_to_right(spans)
+
+  // This can't fail. Without it, only the claims about labels would show that the sort kept the
+  // spans in range.
+  check_ranges(sorted, size)
   (kept, losses) = sift(sorted, size, convention)
   tags = write_tags(kept, size, convention)
   proof if convention == :io { io_spans_are_accounted_for(kept, tags, losses) }
@@ -107,26 +110,35 @@ fn sift<L: Equal + Copy + Owned>(
   size: Size,
   convention: Convention,
 ) -> (List<Span<L>>, List<Loss<L>>) {
-  proved require are_in_range(spans, size)
-  proved require every k in 0..spans.size {
+  require spans.all(span => 0 <= span.start <= span.end <= size)
+  claim result.0.all(span => 0 <= span.start < span.end <= size)
+
+  spec is_sorted = every k in 0..spans.size {
     every j in 0..k { spans[j].start <= spans[k].start }
   }
 
-  claim is_layout(result.0, size)
-  claim result.1.is_empty() == can_express(spans, convention)
-  claim if result.1.is_empty() { result.0 == spans and stay_apart(spans, convention) }
+  claim if is_sorted { is_layout(result.0, size) }
+  claim if is_sorted { result.1.is_empty() == can_express(spans, convention) }
+  claim if is_sorted and result.1.is_empty() { result.0 == spans and stay_apart(spans, convention) }
   claim every span in spans { result.0.has(span) or is_reported(span, result.1) }
-  claim every loss in result.1 { has_grounds(loss, spans, result.0, convention) }
+  claim if is_sorted {
+    every loss in result.1 { has_grounds(loss, spans, result.0, convention) }
+  }
+
   claim every span in result.0 { spans.has(span) }
-  claim if convention == :io { are_merges_listed(result.0, result.1) }
-  claim result.0 == tagged_of(spans) and result.1 == losses_of(spans, convention)
+  claim if is_sorted and convention == :io { are_merges_listed(result.0, result.1) }
+  claim if is_sorted {
+    result.0 == tagged_of(spans) and result.1 == losses_of(spans, convention)
+  }
 
   var kept = List<Span<L>>(), losses = List<Loss<L>>()
   for done, span in spans {
     // Both lists are what the spans so far should give.
-    invariant kept == tagged_of(spans[..done]) and losses == losses_of(spans[..done], convention)
+    invariant if is_sorted {
+      kept == tagged_of(spans[..done]) and losses == losses_of(spans[..done], convention)
+    }
 
-    proof only_the_last_can_clash(span, kept, size, convention)
+    proof if is_sorted { only_the_last_can_clash(span, kept, size, convention) }
     if span.start == span.end {
       losses.push(Loss { span, cause: :empty })
     } else if not is_label(span.label) {
@@ -167,14 +179,18 @@ fn write_tags<L: Equal + Copy + Owned>(
   size: Size,
   convention: Convention,
 ) -> List<Tag<L>> {
-  proved require is_layout(spans, size)
-  claim result.size == size and all_possible(result, convention)
-  claim if stay_apart(spans, convention) { are_runs(spans, result) }
-  claim labels_items(spans, result)
+  require spans.all(span => 0 <= span.start < span.end <= size)
+  claim result.size == size
+  claim if is_layout(spans, size) {
+    all_possible(result, convention) and labels_items(spans, result)
+  }
+
+  claim if is_layout(spans, size) and stay_apart(spans, convention) { are_runs(spans, result) }
 
   var tags = List.filled(size, Tag<L>.outside)
   for k, span in spans {
-    invariant tags.size == size and are_written(spans, k, tags, convention)
+    invariant tags.size == size
+    invariant if is_layout(spans, size) { are_written(spans, k, tags, convention) }
 
     marks_start = is_marked(convention.starts, k > 0 and are_twins(spans[k - 1], span))
     marks_end = is_marked(convention.ends, k + 1 < spans.size and are_twins(span, spans[k + 1]))
@@ -184,11 +200,13 @@ fn write_tags<L: Equal + Copy + Owned>(
     }
   }
 
-  prove every k in 0..spans.size {
-    (every at in spans[k].start..spans[k].end { is_possible(tags, at, convention) })
-      and if stay_apart(spans, convention) { is_run(spans[k], tags) }
-  } by {
-    written_span_reads_back(spans, k, tags, convention)
+  proof if is_layout(spans, size) {
+    prove every k in 0..spans.size {
+      (every at in spans[k].start..spans[k].end { is_possible(tags, at, convention) })
+        and if stay_apart(spans, convention) { is_run(spans[k], tags) }
+    } by {
+      written_span_reads_back(spans, k, tags, convention)
+    }
   }
 
   tags

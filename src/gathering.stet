@@ -35,6 +35,10 @@ pub fn gather<L: Equal + Copy + Owned>(
   spec seen_words = seen_of(words.size, present(owners))
   spec word_tags = seen_words.map(word => elected(votes_for(word, tags, owners)))
 
+  claim if succeeds {
+    result.spans.all(span => 0 <= span.start < span.end <= words.size)
+  }
+
   claim succeeds == (tags.size == pieces.size and is_division(words) and is_division(pieces))
   claim if succeeds {
     repair(word_tags, convention, policy) returns _
@@ -60,59 +64,42 @@ pub fn gather<L: Equal + Copy + Owned>(
 
   if tags.size != pieces.size { fail WrongCount { tags: tags.size, pieces: pieces.size } }
   counted = align(words, pieces, mode)
-  (seen, unseen) = split_words(words.size, counted)
+  (blocks, unseen) = split_words(words.size, counted)
 
   votes = counted.map(piece => tags[piece.at])
-  prove every word in seen {
-    votes_of(word, votes, counted) == votes_for(word, tags, owners)
-  } by {
-    votes_stand_together(
-      count_before(word, counted),
-      count_before(word + 1, counted),
-      word,
-      tags,
-      counted,
-      owners,
-    )
+  var voted = List<Tag<L>>(), disputed = List<Int>()
+  for done, block in blocks {
+    invariant voted == word_tags[..done]
+    invariant disputed
+      == seen_words[..done].filter(word => not is_unanimous(votes_for(word, tags, owners)))
+
+    own = votes[block.low..block.high]
+    proof votes_stand_together(block.low, block.high, block.word, tags, counted, owners)
+    prove own == votes_for(block.word, tags, owners)
+    voted.push(elect(own))
+    if is_disputed(own) { disputed.push(block.word) }
   }
 
-  disputed = seen.filter(word => is_disputed(votes_of(word, votes, counted)))
-  proof filter_same(
-    seen,
-    word => is_disputed(votes_of(word, votes, counted)),
-    word => not is_unanimous(votes_for(word, tags, owners)),
-  )
-
-  prove disputed == seen_words.filter(word => not is_unanimous(votes_for(word, tags, owners)))
-  voted = seen.map(word => elect(votes_of(word, votes, counted)))
   prove voted == word_tags
   repaired = repair(voted, convention, policy)
-  spans = repaired.spans.map(span => over_words(span, seen))
+  spans = repaired.spans.map(span => over_words(span, blocks))
   proof gathered_spans_can_be_encoded(
-    spans, repaired.spans, repaired.tags, seen, words.size, convention,
+    spans, repaired.spans, repaired.tags, seen_words, words.size, convention,
   )
   Gathered {
     spans,
-    repairs: repaired.repairs.map(change => Repair { ..change, at: seen[change.at] }),
+    repairs: repaired.repairs.map(change => Repair { ..change, at: blocks[change.at].word }),
     disputed,
     unseen,
   }
 }
 
-// Of the counted pieces' tags, returns those on this word's pieces.
-fn votes_of<L: Owned>(word: Int, votes: [Tag<L>], counted: [Counted]) -> [Tag<L>] {
-  proved require are_in_order(counted), votes.size == counted.size, holders_of(counted).has(word)
-  require word < Int.max_value()
-  claim not result.is_empty()
+// Turns a span over the seen words into one over all the words. It's inline so that `gather`'s
+// first claim is proved for every type of label.
+inline fn over_words<L: Copy + Owned>(span: Span<L>, seen: [Block]) -> Span<L> {
+  require 0 <= span.start < span.end <= seen.size
 
-  votes[count_before(word, counted)..count_before(word + 1, counted)]
-}
-
-// Turns a span over the seen words into one over all the words.
-fn over_words<L: Copy + Owned>(span: Span<L>, seen: [Int]) -> Span<L> {
-  require 0 <= span.start < span.end <= seen.size, seen[span.end - 1] < Int.max_value()
-
-  Span { start: seen[span.start], end: seen[span.end - 1] + 1, label: span.label }
+  Span { start: seen[span.start].word, end: seen[span.end - 1].word + 1, label: span.label }
 }
 
 // Returns a word's tag, given those of its counted pieces.

@@ -13,6 +13,7 @@ pub fn rename<L: Equal + Copy + Owned>(
   spec stays_apart = convention != :io
     or every at in 0..tags.size { not labels_collide(tags, at, pairs) }
 
+  claim if succeeds { result.size == tags.size }
   claim succeeds == (all_possible(tags, convention) and stays_apart)
   claim if succeeds {
     have_new_labels(result, tags, pairs) and all_possible(result, convention)

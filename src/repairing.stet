@@ -27,6 +27,9 @@ pub fn repair<L: Equal + Copy + Owned>(
   convention: Convention,
   policy: Policy,
 ) -> Repaired<L> {
+  claim result.tags.size == tags.size
+  claim result.spans.all(span => 0 <= span.start < span.end <= tags.size)
+  claim result.repairs.all(change => 0 <= change.at < tags.size)
   claim all_possible(result.tags, convention) and are_runs(result.spans, result.tags)
   claim are_survivors(result.spans, tags, convention, policy)
   claim lists_changes(result.repairs, tags, result.tags)
@@ -55,12 +58,15 @@ fn complete_runs<L: Equal + Copy + Owned>(
   tags: [Tag<L>],
   convention: Convention,
 ) -> List<Span<L>> {
-  proved require are_runs(runs, tags)
-  claim is_layout(result, tags.size)
-  claim if all_possible(tags, convention) { result == runs }
-  claim are_settled(result, tags, convention, :drop)
+  require runs.all(span => 0 <= span.start < span.end <= tags.size)
+  claim result.all(span => 0 <= span.start < span.end <= tags.size)
+  claim if are_runs(runs, tags) {
+    is_layout(result, tags.size)
+      and are_settled(result, tags, convention, :drop)
+      and if all_possible(tags, convention) { result == runs }
+  }
 
-  proof runs_are_settled(runs, tags, convention)
+  proof if are_runs(runs, tags) { runs_are_settled(runs, tags, convention) }
   runs.filter(
     run => not lacks_start(tags, run.start, convention)
       and not lacks_end(tags, run.end - 1, convention)
@@ -72,17 +78,20 @@ fn joined_runs<L: Equal + Copy + Owned>(
   tags: [Tag<L>],
   convention: Convention,
 ) -> List<Span<L>> {
-  proved require are_runs(runs, tags)
-  claim is_layout(result, tags.size)
-  claim if all_possible(tags, convention) { result == runs }
-  claim are_settled(result, tags, convention, :join)
+  require runs.all(span => 0 <= span.start < span.end <= tags.size)
+  claim result.all(span => 0 <= span.start < span.end <= tags.size)
+  claim if are_runs(runs, tags) {
+    is_layout(result, tags.size)
+      and are_settled(result, tags, convention, :join)
+      and if all_possible(tags, convention) { result == runs }
+  }
 
   var joined = List<Span<L>>()
   for done, run in runs {
     spec reached = if done == 0 { 0 } else { runs[done - 1].end }
 
     invariant if convention == :io { joined == runs[..done] }
-    invariant are_joined_up_to(reached, joined, tags, convention)
+    invariant if are_runs(runs, tags) { are_joined_up_to(reached, joined, tags, convention) }
 
     if joined.last()?.end != run.start or not is_only_relabeled(tags, run.start, convention) {
       joined.push(run)
@@ -96,7 +105,9 @@ fn joined_runs<L: Equal + Copy + Owned>(
     if convention.starts != :everywhere { previous.label = run.label }
   }
 
-  prove if convention != :io { are_survivors(joined, tags, convention, :join) } by {
+  prove if are_runs(runs, tags) and convention != :io {
+    are_survivors(joined, tags, convention, :join)
+  } by {
     no_group_is_missed(joined, tags, convention, :join)
   }
 
@@ -116,6 +127,7 @@ fn is_only_relabeled<L: Equal + Owned>(
 
 fn differences<L: Equal + Copy + Owned>(before: [Tag<L>], after: [Tag<L>]) -> List<Repair<L>> {
   require before.size == after.size
+  claim result.all(change => 0 <= change.at < before.size)
   claim lists_changes(result, before, after)
 
   var repairs = List<Repair<L>>()

@@ -34,9 +34,9 @@ pub fn spread<L: Equal + Copy + Owned>(
 
   claim succeeds
     == (is_good_input and can_express(spans, convention) and none_merge(spans, holders, convention))
+  claim if succeeds { result.tags.size == pieces.size }
   claim if succeeds {
-    result.tags.size == pieces.size
-      and every at in 0..pieces.size { (result.tags[at] is none) == (owners[at] is none) }
+    every at in 0..pieces.size { (result.tags[at] is none) == (owners[at] is none) }
   }
 
   claim if succeeds { all_possible(present(result.tags), convention) }
@@ -64,6 +64,7 @@ pub fn spread<L: Equal + Copy + Owned>(
   _ = encode(spans, words.size, convention)
 
   sorted = left_to_right(spans)
+  prove follow_in_turn(sorted)
   placed = place(sorted, counted, convention)
   tags = write_tags(placed, counted.size, convention)
   masked = mask(tags, counted, pieces.size)
@@ -74,9 +75,11 @@ pub fn spread<L: Equal + Copy + Owned>(
 
 // Returns the span over the counted pieces of this span's words, or none if they have none.
 fn over_counted<L: Equal + Copy + Owned>(span: Span<L>, counted: [Counted]) -> Span<L>? {
-  proved require are_in_order(counted)
-  claim (result is not none) == any_seen(span.start, span.end, holders_of(counted))
-  claim if result is some(moved) { is_moved(moved, span, counted) }
+  claim if result is some(moved) { 0 <= moved.start < moved.end <= counted.size }
+  claim if are_in_order(counted) {
+    (result is not none) == any_seen(span.start, span.end, holders_of(counted))
+      and if result is some(moved) { is_moved(moved, span, counted) }
+  }
 
   start = count_before(span.start, counted)
   end = count_before(span.end, counted)
@@ -89,31 +92,47 @@ fn place<L: Equal + Copy + Owned>(
   counted: [Counted],
   convention: Convention,
 ) -> List<Span<L>> fails Loss<L> {
-  proved require are_in_order(counted), follow_in_turn(spans)
-  claim succeeds == none_merge(spans, holders_of(counted), convention)
-  claim if fails first {
+  spec is_ordered = are_in_order(counted) and follow_in_turn(spans)
+
+  claim if succeeds {
+    result.all(span => 0 <= span.start < span.end <= counted.size)
+  }
+
+  claim if is_ordered {
+    succeeds == none_merge(spans, holders_of(counted), convention)
+  }
+
+  claim if is_ordered and fails first {
     is_first_merge(first, spans, holders_of(counted), convention)
   }
 
-  claim if succeeds {
+  claim if is_ordered and succeeds {
     is_layout(result, counted.size) and stay_apart(result, convention)
   }
 
-  claim if succeeds { are_placed(result, spans, counted) }
+  claim if is_ordered and succeeds { are_placed(result, spans, counted) }
 
   var placed = List<Span<L>>(), previous = 0
   for k, span in spans {
-    invariant is_layout(placed, counted.size) and stay_apart(placed, convention)
-    invariant are_placed(placed, spans[..k], counted)
-    invariant is_last_placed(placed.last(), previous, spans[..k], counted)
-    invariant every j in 0..k {
-      every left in spans {
-        not would_merge(left, spans[j], holders_of(counted), convention)
+    invariant if is_ordered {
+      is_layout(placed, counted.size) and stay_apart(placed, convention)
+    }
+
+    invariant if is_ordered { are_placed(placed, spans[..k], counted) }
+    invariant if is_ordered { is_last_placed(placed.last(), previous, spans[..k], counted) }
+    invariant if is_ordered {
+      every j in 0..k {
+        every left in spans {
+          not would_merge(left, spans[j], holders_of(counted), convention)
+        }
       }
     }
 
     moved = over_counted(span, counted) else continue
-    proof only_the_last_can_merge(moved, k, placed.last(), previous, spans, counted, convention)
+    proof if is_ordered {
+      only_the_last_can_merge(moved, k, placed.last(), previous, spans, counted, convention)
+    }
+
     if convention == :io and placed.last() is some(last) and are_twins(last, moved) {
       fail Loss { span, cause: :merges_with(spans[previous]) }
     }
@@ -127,23 +146,25 @@ fn place<L: Equal + Copy + Owned>(
 
 // Puts the counted pieces' tags in their places among all `size` pieces.
 fn mask<L: Copy + Owned>(tags: [Tag<L>], counted: [Counted], size: Size) -> List<Tag<L>?> {
-  proved require are_in_order(counted), tags.size == counted.size
-  proved require every piece in counted { piece.at < size }
-  claim result.size == size and identical(present(result), tags)
-  claim every k in 0..counted.size { identical(result[counted[k].at], some(tags[k])) }
+  require tags.size == counted.size, counted.all(piece => piece.at < size)
+  claim result.size == size
+  claim if are_in_order(counted) {
+    identical(present(result), tags)
+      and every k in 0..counted.size { identical(result[counted[k].at], some(tags[k])) }
+  }
+
   claim every at in 0..size {
     result[at] is none or any piece in counted { piece.at == at }
   }
 
   var masked = List<Tag<L>?>.filled(size, none)
   for k, piece in counted { masked[piece.at] = tags[k] }
-  proof present_items_are_counted(masked, counted)
+  proof if are_in_order(counted) { present_items_are_counted(masked, counted) }
   masked
 }
 
 fn list_trims<L: Equal + Copy + Owned>(spans: [Span<L>], counted: [Counted]) -> List<Trim<L>> {
-  proved require are_in_order(counted)
-  claim lists_trims(result, spans, holders_of(counted))
+  claim if are_in_order(counted) { lists_trims(result, spans, holders_of(counted)) }
 
   var trims = List<Trim<L>>()
   for index, span in spans {
@@ -156,8 +177,7 @@ fn list_trims<L: Equal + Copy + Owned>(spans: [Span<L>], counted: [Counted]) -> 
 
 // Returns the span from its first seen word to its last, or none if it has none.
 fn trim<L: Equal + Copy + Owned>(span: Span<L>, counted: [Counted]) -> Span<L>? {
-  proved require are_in_order(counted)
-  claim is_kept(result, span, holders_of(counted))
+  claim if are_in_order(counted) { is_kept(result, span, holders_of(counted)) }
 
   Span { start, end, label } = try over_counted(span, counted)
   Span { start: counted[start].word, end: counted[end - 1].word + 1, label }

@@ -14,6 +14,10 @@ stet add "$package" local/tagging
 # Releases the program on standard input, and expects it to print $1.
 expect_release() {
   cat > src/main.stet
+
+  # Such a guard in the package would have each release try the claims about labels.
+  if stet check -v 2>&1 | grep '^deps.*left to the prover of claims'; then exit 1; fi
+
   stet release --time-limit 120
   printed=$(out/main)
   if [ "$printed" != "$1" ]; then
@@ -79,7 +83,7 @@ fn make_every_call<L: Equal + Copy + Owned + Shown>(label: L, words: [Extent]) -
 
   for span in tagging.decode(tags, :bio) { lines.push("{span.of(words).size}") }
   for span in repaired.spans { lines.push("{span.of(words).size}") }
-  for span in carried.spans { lines.push("{span.of(words).size}") }
+  for span in carried.spans { lines.push("{span.end}") }
   for span in gathered.spans { lines.push("{span.of(words).size}") }
   lines
 }
@@ -89,6 +93,12 @@ fn try_label<L: Equal + Copy + Owned + Shown>(label: L) {
   lines = make_every_call(label, words) catch e { return Console.print("{e}") }
   tag = "B-{label}"
   if lines != ["tags:", tag, tag, tag, tag, tag, "2", "2", "2", "2"] { Console.print("{lines}") }
+}
+
+// A release takes some seconds to prove that carried spans are in range, so one label tries that.
+fn try_carrying(words: [Extent]) {
+  carried = tagging.carry([Span { start: 0, end: 1, label: 0.5 }], words, words, :refuse)
+  for span in carried.spans { Console.print("{span.of(words)}") }
 }
 
 fn try_labels() {
@@ -103,12 +113,16 @@ fn try_labels() {
   try_label<Text>("PER")
   try_label(7)
   try_label(Kind.person)
+  try_carrying([Extent { start: 0, end: 3 }]) catch e { Console.print("{e}") }
   Console.print("{tagging.parse_tags(["B-PER"])}") catch e { Console.print("{e}") }
 }
 END
 )
 
-expect_release '[B-PER]' <<END
+expected='[0..3]
+[B-PER]'
+
+expect_release "$expected" <<END
 must not panic
 $every_call
 
@@ -116,7 +130,7 @@ fn main() { try_labels() }
 END
 
 # Comparing two values of a recursive type can use up the stack, so this program allows panics.
-expect_release '[B-PER]' <<END
+expect_release "$expected" <<END
 $every_call
 
 type Nested = leaf(Text) | under(List<Nested>)

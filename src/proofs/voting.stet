@@ -9,6 +9,8 @@ spec fn is_block(low: Int, high: Int, word: Int, counted: [Counted]) -> Bool {
   }
 }
 
+spec fn words_of(blocks: [Block]) -> [Int] { blocks.map(block => Int(block.word)) }
+
 proof fn votes_stand_together<L: Equal + Owned>(
   low: Int,
   high: Int,
