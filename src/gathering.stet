@@ -13,11 +13,15 @@ WrongCount is Shown {
 
 // Each list is in order, and by position among all the words. A repair is of the tag that a word's
 // pieces voted for. The `disputed` words have pieces that disagree, and the `unseen` have none.
+//
+// `doubtful` has positions in `spans`. Such a span leaves out a word that its own pieces cover, or
+// takes in one that no piece covers.
 pub data Gathered<L: Owned> {
   spans: List<Span<L>>,
   repairs: List<Repair<L>>,
   disputed: List<Int>,
   unseen: List<Int>,
+  doubtful: List<Int> = [],
 }
 
 // Takes a tag for every piece, and ignores those that don't count. The others vote on their word's

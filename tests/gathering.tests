@@ -49,7 +49,7 @@ const outer: List<Extent> = extents([(0, 1), (4, 5)])
 
 test "a span runs across an unseen word, unless the tags part it there" {
   expect gather(tags("B-X I-X"), three, outer, :bio, :first, :keep)
-    == Gathered { spans: [span(0, 3, "X")], repairs: [], disputed: [], unseen: [1] }
+    == Gathered { spans: [span(0, 3, "X")], repairs: [], disputed: [], unseen: [1], doubtful: [0] }
   expect gather(tags("I-X B-X"), three, outer, :iob1, :first, :keep) == Gathered {
     spans: [span(0, 1, "X"), span(2, 3, "X")],
     repairs: [],
