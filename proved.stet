@@ -280,6 +280,35 @@ pub proof fn gathered_spans_are_accepted(
   }
 }
 
+// Unless it's listed as doubtful, a gathered span has every word that its own pieces cover, and
+// some piece covers each of its words that isn't empty.
+pub proof fn no_span_is_wrong_silently(
+  tags: [Tag<Text>],
+  words: [Extent],
+  pieces: [Extent],
+  convention: Convention,
+  mode: Mode,
+  policy: Policy,
+  k: Int,
+  word: Int,
+) {
+  require 0 <= word < words.size, words[word].start < words[word].end
+  claim if gather(tags, words, pieces, convention, mode, policy) returns gathered
+      and gathered.spans.get(k) is some(span)
+      and not gathered.doubtful.has(k) {
+    if span.start <= word < span.end {
+      any piece in pieces {
+        max(piece.start, words[word].start) < min(piece.end, words[word].end)
+      }
+    } else {
+      every piece in pieces {
+        min(piece.end, words[word].end) <= max(piece.start, words[word].start)
+          or every own in span.start..span.end { not tagging.belongs_to(piece, own, words) }
+      }
+    }
+  }
+}
+
 // The harms of renaming.
 
 // No span is merged, split, moved or dropped, whatever the table.

@@ -53,6 +53,7 @@ pub fn gather<L: Equal + Copy + Owned>(
     result.disputed == seen_words.filter(word => not is_unanimous(votes_for(word, tags, owners)))
   }
 
+  claim if succeeds { result.doubtful == doubtful_of(result.spans, words, pieces) }
   claim if succeeds { result.unseen == unseen_of(words.size, present(owners)) }
   claim if succeeds {
     is_layout(result.spans, words.size) and can_express(result.spans, convention)

@@ -90,6 +90,26 @@ fn model_is_disputed(votes: [Tag<Kind>]) -> Bool {
     or votes[..votes.size - 1].any(marks_end)
 }
 
+fn model_doubtful(spans: [Span<Kind>], cut: Cut) -> List<Int> {
+  owners = model_owners(Cut { ..cut, mode: :all })
+  covered = cut.pieces.flat_map(units)
+  positions(spans.size).filter(k => {
+    own = positions(spans[k].end)[spans[k].start..]
+    tagged = positions(owners.size)
+      .filter(at => owners[at] is some(word) and own.has(word))
+      .flat_map(at => units(cut.pieces[at]))
+
+    positions(cut.words.size).any(word => {
+      material = units(cut.words[word])
+      if own.has(word) {
+        not material.is_empty() and not material.any(unit => covered.has(unit))
+      } else {
+        material.any(unit => tagged.has(unit))
+      }
+    })
+  })
+}
+
 fn model_gather(
   tags: [Tag<Kind>],
   cut: Cut,
@@ -102,15 +122,18 @@ fn model_gather(
     words.map(word => positions(tags.size).filter(at => owners[at] == word).map(at => tags[at]))
   seen = words.filter(word => owners.has(word))
   repaired = repair(seen.map(word => model_word_tag(votes[word])), convention, policy)
+  spans = repaired.spans.map(span => Span {
+    ..span,
+    start: seen[span.start],
+    end: seen[span.end - 1] + 1,
+  })
+
   Gathered {
-    spans: repaired.spans.map(span => Span {
-      ..span,
-      start: seen[span.start],
-      end: seen[span.end - 1] + 1,
-    }),
+    spans,
     repairs: repaired.repairs.map(change => Repair { ..change, at: seen[change.at] }),
     disputed: seen.filter(word => model_is_disputed(votes[word])),
     unseen: words.filter(word => not seen.has(word)),
+    doubtful: model_doubtful(spans, cut),
   }
 }
 
@@ -131,14 +154,11 @@ fn expect_spread(spans: [Span<Kind>], cut: Cut, convention: Convention, filler: 
 
   var listed = spans.map(span => some(span))
   for trim in outcome.trims { listed[trim.index] = trim.kept }
+  back = listed.filter_map(span => span).sorted_by(span => span.start)
+  doubtful = model_doubtful(back, cut)
   for policy in Policy.all {
     expect gather(outcome.tags.map(tag => tag else filler), words, pieces, convention, mode, policy)
-      == Gathered {
-        spans: listed.filter_map(span => span).sorted_by(span => span.start),
-        repairs: [],
-        disputed: [],
-        unseen: outcome.unseen,
-      }
+      == Gathered { spans: back, repairs: [], disputed: [], unseen: outcome.unseen, doubtful }
   }
 }
 
@@ -162,6 +182,20 @@ test "in every pair of small divisions, each piece counts for the word that the 
       expect spread(spans, words, pieces, :io, mode).tags
         == model_owners(Cut { words, pieces, mode })
           .map(owner => owner.map(word => Tag<Int>.marked(:inside, word)))
+    }
+  }
+}
+
+test "in every pair of small divisions, the doubtful spans are those that the model finds" {
+  mode = each(Mode.first, :all)
+
+  // Either each seen word is a span, or one span has them all.
+  tag = Tag<Kind>.marked(each(Mark.begin, :inside), :person)
+  divisions = all_divisions()
+  for words in divisions {
+    for pieces in divisions {
+      outcome = gather(List.filled(pieces.size, tag), words, pieces, :bio, mode, :keep)
+      expect outcome.doubtful == model_doubtful(outcome.spans, Cut { words, pieces, mode })
     }
   }
 }
