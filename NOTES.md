@@ -16,6 +16,7 @@
 10. After renaming, an item that was outside stays outside, and every other item has the label that the table gives it, or else its own.
 11. Renaming with an empty table gives a possible sequence back unchanged.
 12. If my program runs with a type of label, this package doesn't keep it from being released.
+13. If a gathered span leaves out a word that its own pieces cover, or takes in one that no piece covers, I'm told which span. Empty words don't count.
 
 ## Other rules
 - When a span is never finished, its last tag is the impossible one. So `B-PER O` in BIOES names `B-PER`.
@@ -49,6 +50,7 @@
 - The word marks a start if the first piece with that label does, and an end if the last one does.
 - The seen words' tags are repaired as one sequence, so a span may run across unseen words, but never starts or ends on one. Spans, repairs and disputed words are in order, by position among all the words.
 - A word is disputed unless its counted pieces are all outside, or all have one good label, with no start marked after the first and no end before the last. So one bad label disputes its word, even on its only piece.
+- An unseen word doesn't make its span doubtful if any piece touches it, however little, even a piece of another span's word.
 - A span out of range or a wrong number of tags is reported first, then the words' extents as the source, then the pieces' as the target, and losses last.
 - A million pieces of ordinary text take a few seconds at most.
 

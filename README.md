@@ -38,7 +38,7 @@ demo/main.stet is a longer program. Positions count from 0, and every `end` is e
 | `rename(tags, convention, pairs)` | Returns the tags with new labels, by a table of `(old, new)` pairs. Fails as `decode` does, or with a `Loss` if a span would get a bad label or merge with its neighbor. |
 | `carry(spans, source, target, edges)` | Returns the `spans` over the target's items, and the `adjustments`, one for each span whose edges didn't match. |
 | `spread(spans, words, pieces, convention, mode)` | Returns the `tags`, one for each piece or none where it's masked, the `trims`, one for each span that was trimmed or dropped, and the `unseen` words. |
-| `gather(tags, words, pieces, convention, mode, policy)` | Takes a tag for every piece, and returns the `spans` over the words, the `repairs`, and the `disputed` and `unseen` words. |
+| `gather(tags, words, pieces, convention, mode, policy)` | Takes a tag for every piece, and returns the `spans` over the words, the `repairs`, the `disputed` and `unseen` words, and the positions of the `doubtful` spans. |
 | `parse_tags(texts)`, `parse_tag(text)` | Read tags such as `B-PER`, in the letters of BIOES, BILOU or BMES. |
 | `tag.spelled(letters)` | Writes a tag in `:bioes` (as `"{tag}"` does), `:bilou` or `:bmes`. |
 | `span.of(items)` | Returns the items that a span covers. |
@@ -128,6 +128,30 @@ fn main() {
 
 Both calls first fail with `OutOfRange` for a span, or with `WrongCount` if the number of tags isn't the number of pieces. Next comes `OutOfOrder`, with the words as the source and the pieces as the target, and last a `Loss`.
 
+### Doubtful spans
+Gathering has two limits, where the input can't settle the right span. It still returns its span, and `doubtful` has the positions of those among `spans`, in order, once each.
+- **A span may stop short of its own pieces,** since a piece only belongs to one word. It's doubtful if a piece of one of its words, whether that counts or not, shares material with a word outside it.
+- **A span may run across text that the model never saw,** however long that is. It's doubtful if one of its words has material, and shares none with any piece.
+
+If your words are finer than your pieces, repair the pieces' tags, and carry those spans by expanding.
+
+```stet
+import local/tagging { Extent }
+
+fn main() {
+  // Five words of one character each, in three pieces. The model tagged four characters.
+  words = List.filled_by(5, at => Extent { start: at, end: at + 1 })
+  pieces = [(0, 2), (2, 4), (4, 5)].map(((start, end)) => Extent { start, end })
+  predicted = tagging.parse_tags(["B-LOC", "I-LOC", "O"])
+
+  gathered = tagging.gather(predicted, words, pieces, :bio, :all, :keep)
+  for k in gathered.doubtful { Console.print("doubtful: {gathered.spans[k]}") }  // LOC 0..3
+
+  repaired = tagging.repair(predicted, :bio, :keep)
+  Console.print("{tagging.carry(repaired.spans, pieces, words, :expand).spans}")  // [LOC 0..4]
+}
+```
+
 ## What's proved
 Encoding:
 - Spans that are in order, have items and don't overlap come back exactly from `encode` and `decode`, even neighbors with the same label. The exception is those neighbors in IO, which `encode` refuses.
@@ -157,6 +181,7 @@ Carrying:
 Spreading and gathering:
 - `spread` masks exactly the pieces that don't count. The other tags are a possible sequence, in which each span is one run over just its words' counted pieces, and the rest are outside. It lists exactly the spans that are trimmed or dropped, in the order given, with what they keep.
 - `gather` returns the spans and repairs that `repair` gives for the seen words' voted tags, by position among all the words, and exactly the disputed words.
+- `gather` lists exactly the doubtful spans, in order, once each. So a span that isn't listed has every word that its own pieces cover, and some piece covers each of its words that isn't empty.
 - Both list exactly the words that have no piece. They fail for just the reasons above, in that order, and name the first span, extent or pair at fault, or both numbers.
 - Spans that are spread, and gathered with the same convention and mode, come back in order, exactly or just as listed. Nothing is repaired or disputed, whatever the policy and whatever tags are on the masked pieces.
 - Whatever tags are gathered, `encode` accepts the spans over the words in the same convention, and none starts or ends on an unseen word.
@@ -171,7 +196,7 @@ Text and panics:
 - Labels are only compared by `==`. If yours can be equal and still differ, as when `==` ignores case, one may replace another in a span without being listed.
 - Your own release proves that no call panics with your labels. If your program says `must not panic`, that covers your label's `==` too, so there it can't be a recursive type, or have an `equals` that may panic.
 - Your own proofs can rely, with any label, on how many tags a call returns, and on its spans lying within the items. The other claims may be false of a label such as NaN, or too hard to prove for it.
-- The proofs rest on the definitions in src/meaning.stet, src/losses.stet, src/policies.stet, src/landings.stet, src/belonging.stet, src/coverings.stet, src/elections.stet and src/names.stet. Those and the tests' models are this package's own reading of the conventions, and weren't compared with another tool.
+- The proofs rest on the definitions in src/meaning.stet, src/losses.stet, src/policies.stet, src/landings.stet, src/belonging.stet, src/coverings.stet, src/elections.stet, src/doubts.stet and src/names.stet. Those and the tests' models are this package's own reading of the conventions, and weren't compared with another tool.
 
 ## What's only tested
 - Which letter stands for which mark, the wording of messages, and what `span.of` returns.
@@ -184,4 +209,4 @@ Encoding, decoding, repairing and carrying take linear time, apart from a sort o
 
 Renaming searches the table once for each span. A million spans with a table of fifty pairs take about a quarter of a second.
 
-Spreading a million pieces of ordinary text and gathering them again takes about half a second. Both calls compare each piece with every word that it overlaps, and `gather` counts a word's pieces once for each label among them. So the time is quadratic if many pieces all overlap the same many words, or if one word has many pieces with many different labels.
+Spreading a million pieces of ordinary text and gathering them again takes under a second. Both calls compare each piece with every word that it overlaps, and `gather` counts a word's pieces once for each label among them. So the time is quadratic if many pieces all overlap the same many words, or if one word has many pieces with many different labels.

@@ -307,6 +307,16 @@ pub proof fn no_span_is_wrong_silently(
       }
     }
   }
+
+  if gather(tags, words, pieces, convention, mode, policy) returns gathered
+      and gathered.spans.get(k) is some(span) {
+    prove range_list(0, gathered.spans.size)[k] == k
+    prove every piece in pieces {
+      every own in span.start..span.end {
+        (tagging.owner_of(piece, words) == own) == tagging.belongs_to(piece, own, words)
+      }
+    }
+  }
 }
 
 // The harms of renaming.

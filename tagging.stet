@@ -25,6 +25,7 @@ part src/spreading
 part src/coverings
 part src/gathering
 part src/elections
+part src/doubting
 part src/doubts
 part src/renaming
 part src/names

@@ -43,6 +43,7 @@ pub fn gather<L: Equal + Copy + Owned>(
     result.spans.all(span => 0 <= span.start < span.end <= words.size)
   }
 
+  claim if succeeds { result.doubtful.all(k => 0 <= k < result.spans.size) }
   claim succeeds == (tags.size == pieces.size and is_division(words) and is_division(pieces))
   claim if succeeds {
     repair(word_tags, convention, policy) returns _
@@ -91,11 +92,13 @@ pub fn gather<L: Equal + Copy + Owned>(
   proof gathered_spans_can_be_encoded(
     spans, repaired.spans, repaired.tags, seen_words, words.size, convention,
   )
+  doubtful = list_doubtful(spans, words, pieces)
   Gathered {
     spans,
     repairs: repaired.repairs.map(change => Repair { ..change, at: blocks[change.at].word }),
     disputed,
     unseen,
+    doubtful,
   }
 }
 

@@ -31,6 +31,7 @@ fn main() {
 
     Console.print("Under {mode.name}, {pieces.size} pieces went there and back in {took}.")
     if gathered.spans != spans { panic("the spans didn't come back") }
+    if not gathered.doubtful.is_empty() { panic("a span is doubtful") }
     if took > time_limit { panic("that's over {time_limit}") }
   }
 }

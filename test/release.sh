@@ -85,6 +85,7 @@ fn make_every_call<L: Equal + Copy + Owned + Shown>(label: L, words: [Extent]) -
   for span in repaired.spans { lines.push("{span.of(words).size}") }
   for span in carried.spans { lines.push("{span.end}") }
   for span in gathered.spans { lines.push("{span.of(words).size}") }
+  for k in gathered.doubtful { lines.push("doubtful: {gathered.spans[k]}") }
   lines
 }
 

@@ -63,3 +63,14 @@ test "many spans are dropped from the words that one piece covers" {
   expect spread(spans.reversed(), words, [Extent { start: 0, end: size }], :bio, :all).trims.size
     == size - 1
 }
+
+test "many spans are doubtful, and a long one isn't" {
+  words = List.filled_by(size, at => Extent { start: at, end: at + 1 })
+  pieces = List.filled_by(size / 2, at => Extent { start: 2 * at, end: 2 * at + 2 })
+  begun = List.filled(size / 2, Tag<Int>.marked(:begin, 7))
+  expect gather(begun, words, pieces, :bio, :first, :keep).doubtful
+    == List.filled_by(size / 2, k => k)
+
+  continued = List.filled(size, Tag<Int>.marked(:inside, 7))
+  expect gather(continued, words, words, :io, :first, :keep).doubtful.is_empty()
+}
