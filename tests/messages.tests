@@ -89,3 +89,9 @@ test "a text that isn't a tag is quoted" {
   message = { "{parse_tags(["O", "PER"]).size}" } catch e { "{e}" }
   expect message == `item 1 has "PER", which isn't a tag such as O or B-PER`
 }
+
+test "line ends in a text that isn't a tag are shown" {
+  (text, shown) = each(("I-PER\r", `I-PER\r`), ("\nB-\r\n\r", `\nB-\r\n\r`))
+  message = { "{parse_tags(["B-PER", text]).size}" } catch e { "{e}" }
+  expect message == "item 1 has \"{shown}\", which isn't a tag such as O or B-PER"
+}

@@ -17,6 +17,16 @@ test "other text isn't a tag" {
   expect parse_tag(each("", "-", "B-", "O-PER", "PER", "X-PER", "b-PER", "BI-PER", " O")) is none
 }
 
+test "a text with a line end in it isn't a tag" {
+  expect parse_tag(each("I-PER\r", "B-\r", "B-PER\n", "B-P\rER", "B-PER\r\n", "O\r", "B\n")) is none
+  expect parse_tags(["B-PER", "I-PER\r"]) fails NotATag { at: 1, text: "I-PER\r" }
+}
+
+test "other whitespace is part of a label" {
+  label = each("creative work", " PER", "PER ", "PER\t")
+  expect parse_tag("B-{label}") == :marked(:begin, label)
+}
+
 test "the first text that isn't a tag is named" {
   expect parse_tags(["O", "B-PER"]) == [:outside, :marked(:begin, "PER")]
   expect parse_tags(["O", "PER", "LOC"]) fails NotATag { at: 1, text: "PER" }
