@@ -1,7 +1,7 @@
 // Laws about several calls. This file is only here for its proofs, and users can't import it.
 import ./tagging {
-  Convention, Edges, Extent, Letters, Mode, Policy, Span, Tag, can_express, carry, decode, encode,
-  encode_lossy, gather, is_layout, material_of, parse_tag, rename, repair, spread,
+  Convention, Edges, Extent, Letters, Mode, NotATag, Policy, Span, Tag, can_express, carry, decode,
+  encode, encode_lossy, gather, is_layout, material_of, parse_tag, rename, repair, spread,
 }
 
 // Spans that are in order and don't overlap come back exactly. Only IO asks anything more of them.
@@ -356,6 +356,16 @@ pub proof fn only_spellings_are_read(text: Str) {
   claim if parse_tag(text) is some(tag) {
     tag.spelled(:bioes) == text or tag.spelled(:bilou) == text or tag.spelled(:bmes) == text
   }
+}
+
+// No label that's read has a line end in it, and nor has the message about a text that's refused.
+pub proof fn no_line_end_gets_through(text: Str, refusal: NotATag) {
+  claim if parse_tag(text) is some(:marked(_, label)) { is_one_line(label) }
+  claim is_one_line(refusal.text())
+}
+
+spec fn is_one_line(text: Str) -> Bool {
+  every byte in text.bytes { byte != '\r' and byte != '\n' }
 }
 
 // A generic function's claims are proved for each label type that it's given here.
