@@ -20,7 +20,8 @@
 
 ## Other rules
 - When a span is never finished, its last tag is the impossible one. So `B-PER O` in BIOES names `B-PER`.
-- Whitespace is part of a label, and `parse_tag` trims nothing. So `I-PER` with a carriage return after it has another label than `I-PER`.
+- Only reading refuses a line end. Any other call takes a label that has one, and `spelled` writes it as it is.
+- A `NotATag` holds the text as it was given. Its message doesn't escape a backslash, so `\r` there may also have been a backslash and a letter.
 - Of two spans that overlap, a lossy conversion keeps the one that starts first, then the longer, then the earlier in the list.
 - When IO merges neighbors, each span after the first is a loss, which names the span before it. The first is no loss, though it comes back longer.
 - In carrying, any difference in offsets is a mismatched edge, even the space before a word.

@@ -39,7 +39,7 @@ demo/main.stet is a longer program. Positions count from 0, and every `end` is e
 | `carry(spans, source, target, edges)` | Returns the `spans` over the target's items, and the `adjustments`, one for each span whose edges didn't match. |
 | `spread(spans, words, pieces, convention, mode)` | Returns the `tags`, one for each piece or none where it's masked, the `trims`, one for each span that was trimmed or dropped, and the `unseen` words. |
 | `gather(tags, words, pieces, convention, mode, policy)` | Takes a tag for every piece, and returns the `spans` over the words, the `repairs`, the `disputed` and `unseen` words, and the positions of the `doubtful` spans. |
-| `parse_tags(texts)`, `parse_tag(text)` | Read tags such as `B-PER`, in the letters of BIOES, BILOU or BMES. |
+| `parse_tags(texts)`, `parse_tag(text)` | Read tags such as `B-PER`, in the letters of BIOES, BILOU or BMES. A text with a carriage return or line feed in it isn't a tag, and the message shows those as `\r` and `\n`. Other whitespace is part of the label. |
 | `tag.spelled(letters)` | Writes a tag in `:bioes` (as `"{tag}"` does), `:bilou` or `:bmes`. |
 | `span.of(items)` | Returns the items that a span covers. |
 
@@ -187,7 +187,7 @@ Spreading and gathering:
 - Whatever tags are gathered, `encode` accepts the spans over the words in the same convention, and none starts or ends on an unseen word.
 
 Text and panics:
-- `parse_tag` reads back every tag that `spelled` writes, in all three sets of letters, and accepts no other text. `parse_tags` reads each text in the same way, or names the first that isn't a tag.
+- `parse_tag` reads back every tag that `spelled` writes, in all three sets of letters, unless its label has a carriage return or line feed. It accepts no other text, and a refusal's message has neither character. `parse_tags` reads each text in the same way, or names the first that isn't a tag.
 - No call panics, unless memory runs out, you give a negative `size`, or you call `span.of` with a span that doesn't lie within the items.
 
 ### Where the proofs stop

@@ -346,9 +346,14 @@ pub proof fn empty_table_changes_nothing(tags: [Tag<Text>], convention: Conventi
   claim rename(tags, convention, []) returns renamed and renamed == tags
 }
 
-// Every tag comes back from its text, in each of the three spellings.
+// Every tag comes back from its text, in each of the three spellings, unless its label has a line
+// end.
 pub proof fn tags_read_back(tag: Tag<Text>, letters: Letters) {
-  claim parse_tag(tag.spelled(letters)) == tag
+  claim if tag is :marked(_, label) and not is_one_line(label) {
+    parse_tag(tag.spelled(letters)) is none
+  } else {
+    parse_tag(tag.spelled(letters)) == tag
+  }
 }
 
 // Only a tag's own spellings are read as that tag, so no part of a text is ignored.

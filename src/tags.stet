@@ -38,13 +38,16 @@ pub data NotATag { at: Int, text: Text }
 
 NotATag is Shown {
   fn text(self) -> Text {
-    "item {@at} has \"{@text}\", which isn't a tag such as O or B-PER"
+    shown = @text.replace("\r", `\r`).replace("\n", `\n`)
+    "item {@at} has \"{shown}\", which isn't a tag such as O or B-PER"
   }
 }
 
 // Reads "O", or a letter, a hyphen and a label, in any of the three spellings. A letter alone, as
-// word segmenters write it, has the empty label.
+// word segmenters write it, has the empty label. A text with a line end in it isn't a tag, or a
+// line's last tag could get a label of its own.
 pub fn parse_tag(text: Str) -> Tag<Text>? {
+  if text.has('\r') or text.has('\n') { return none }
   if text == "O" { return :outside }
   (prefix, label) = text.cut('-')
   if label == "" { return none }  // "B-" has probably lost its label.
@@ -67,7 +70,7 @@ pub fn parse_tags(texts: [Str]) -> List<Tag<Text>> fails NotATag {
   tags
 }
 
-// Writes the tag as `parse_tag` reads it.
+// Writes the tag as `parse_tag` reads it, unless its label has a line end.
 pub fn Tag.spelled<L: Shown + Owned>(self, letters: Letters = :bioes) -> Text {
   :marked(mark, label) = self else return "O"
   name = "{label}"

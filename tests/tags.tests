@@ -42,6 +42,7 @@ test "a tag is written in the letters that were asked for" {
   expect tags.map(tag => tag.spelled(:bmes)).join(" ") == "B-X M-X E-X O S"
 }
 
-test "every tag reads back" (tag: Tag<Text>, letters: Letters) {
-  expect parse_tag(tag.spelled(letters)) == tag
+test "every tag reads back, unless its label has a line end" (tag: Tag<Text>, letters: Letters) {
+  has_line_end = tag is :marked(_, label) and label.bytes.any(byte => byte is '\r' | '\n')
+  expect parse_tag(tag.spelled(letters)) == if has_line_end { none } else { tag }
 }
