@@ -1,0 +1,35 @@
+// Renames a million tags by a table of a million pairs, which should take a few seconds at most.
+import tagging { Convention, Span, Tag }
+
+const count = 1_000_000
+const time_limit = 5s
+
+// A span of `length` items starts every `step` items, and its label is the prefix and its start.
+fn tags_of(prefix: Str, length: Int, step: Int, convention: Convention) -> List<Tag<Text>> {
+  spans = List.filled_by(count / step, k => {
+    Span { start: k * step, end: k * step + length, label: "{prefix}{k * step}" }
+  })
+
+  tagging.encode(spans, count, convention)
+}
+
+fn expect_renamed(
+  tags: [Tag<Text>],
+  convention: Convention,
+  pairs: [(Text, Text)],
+  expected: [Tag<Text>],
+) {
+  began = Clock.monotonic()
+  renamed = tagging.rename(tags, convention, pairs)
+  took = Clock.monotonic() - began
+
+  Console.print("In {convention.name}, {tags.size} tags were renamed in {took}.")
+  if renamed != expected { panic("the tags are wrong") }
+  if took > time_limit { panic("that's over {time_limit}") }
+}
+
+fn main() {
+  var pairs: List<(Text, Text)> = List.filled_by(count, n => ("Q{n}", "R{n}"))
+  pairs.push(("Q0", "X"))  // Only a label's first pair is used.
+  expect_renamed(tags_of("Q", 2, 5, :bio), :bio, pairs, tags_of("R", 2, 5, :bio))
+}
