@@ -32,4 +32,17 @@ fn main() {
   var pairs: List<(Text, Text)> = List.filled_by(count, n => ("Q{n}", "R{n}"))
   pairs.push(("Q0", "X"))  // Only a label's first pair is used.
   expect_renamed(tags_of("Q", 2, 5, :bio), :bio, pairs, tags_of("R", 2, 5, :bio))
+
+  // Every item is a span with a label of its own, and either the table has them all, or none.
+  for convention in Convention.all {
+    expect_renamed(
+      tags_of("Q", 1, 1, convention),
+      convention,
+      pairs,
+      tags_of("R", 1, 1, convention),
+    )
+  }
+
+  unlisted = tags_of("P", 1, 1, :bio)
+  expect_renamed(unlisted, :bio, pairs, unlisted)
 }
