@@ -59,4 +59,4 @@
 - Each label is looked up once, and the first pair that has it as the old label is used. A pair that no tag uses does no harm, even if it has a label that doesn't equal itself.
 - Every span keeps its edges. Where two that touch end up with the same label, IOB1 and IOE1 mark the edge between them, so with GPE to LOC, `I-GPE I-LOC` becomes `I-LOC B-LOC` in IOB1. No other mark changes.
 - Tags that are impossible before renaming fail first, just as in `decode`. Next comes the first span that would get a label that doesn't equal itself, and last the leftmost two that IO would merge. Those two failures are a `Loss`, whose spans have their new labels.
-- A million tags with a table of fifty pairs take a few seconds at most.
+- A million tags with a table of fifty pairs take a few seconds at most. With text labels, so do a million tags and a `LabelTable` of a million pairs, even if every span has a different label.

@@ -36,6 +36,7 @@ demo/main.stet is a longer program. Positions count from 0, and every `end` is e
 | `encode_lossy(spans, size, convention)` | Returns the `tags` that it can, and all the `losses`. |
 | `repair(tags, convention, policy)` | Returns possible `tags`, their `spans`, and the `repairs`, one for each tag that changed. It never fails. |
 | `rename(tags, convention, pairs)` | Returns the tags with new labels, by a table of `(old, new)` pairs. Fails as `decode` does, or with a `Loss` if a span would get a bad label or merge with its neighbor. |
+| `rename_by_table(tags, convention, names)` | Does the same by a `LabelTable(pairs)`, and stays fast however large that is. |
 | `carry(spans, source, target, edges)` | Returns the `spans` over the target's items, and the `adjustments`, one for each span whose edges didn't match. |
 | `spread(spans, words, pieces, convention, mode)` | Returns the `tags`, one for each piece or none where it's masked, the `trims`, one for each span that was trimmed or dropped, and the `unseen` words. |
 | `gather(tags, words, pieces, convention, mode, policy)` | Takes a tag for every piece, and returns the `spans` over the words, the `repairs`, the `disputed` and `unseen` words, and the positions of the `doubtful` spans. |
@@ -85,6 +86,22 @@ Each label is looked up once, so a table can swap two. Its first pair is used, a
 Every span keeps its edges. Where two that touch end up with the same label, IOB1 and IOE1 mark the edge between them, and IO fails. If you want them merged in IO, `decode` the tags, relabel the spans and call `encode_lossy`.
 
 The call first fails with `Impossible`, if the tags aren't possible as you gave them. Next comes a `Loss` for the first span that would get a bad label, and last one for the leftmost two spans that IO would merge. The spans in a loss have their new labels.
+
+### Large tables
+`rename` searches its pairs once for each span, which takes minutes with a million of them. For more than a few hundred, make a `LabelTable` once, and pass it to `rename_by_table` as often as you like. The answers and failures are the same.
+
+```stet
+import local/tagging { LabelTable }
+
+fn main() {
+  pairs: List<(Text, Text)> = List.filled_by(1_000_000, n => ("Q{n}", "R{n}"))
+  names = LabelTable(pairs)
+  tags = tagging.parse_tags(["B-Q5", "I-Q5", "O"])
+  Console.print("{tagging.rename_by_table(tags, :bio, names)}")  // [B-R5, I-R5, O]
+}
+```
+
+Its labels have to be of a type that can be a Map's key, as Text and Int can. For floats, sets, maps and records with their own `equals`, use `rename`.
 
 ## Carrying
 `source` and `target` give each item's extent in the material, in any one unit. Extents may leave gaps or overlap, but fail with `OutOfOrder` if they go backward. Empty ones, such as `[CLS]` at 0..0, may stand anywhere.
@@ -170,6 +187,7 @@ Renaming:
 - `rename` returns a possible sequence, in which an item that was outside stays outside, and every other has the new label of its label's first pair, or else its own. No span is merged, split, moved or dropped.
 - It succeeds exactly when the tags are possible, and in IO, no two spans that touch get the same label. Otherwise it fails just as `decode` does, or else names the leftmost two such spans.
 - With an empty table, a possible sequence comes back unchanged.
+- `rename_by_table` gives just the answer or the failure that `rename` gives with the pairs that its table was made of.
 
 Carrying:
 - `carry` puts each span on the items that its policy describes, and lists exactly those whose edges don't match. It fails only for bad input, or for a mismatch under `:refuse`, and always does for those.
@@ -191,7 +209,7 @@ Text and panics:
 - No call panics, unless memory runs out, you give a negative `size`, or you call `span.of` with a span that doesn't lie within the items.
 
 ### Where the proofs stop
-- All of this is proved for Text labels. What each call returns and refuses is also proved for Int and a simple variant, but the further laws in proved.stet, such as the round trips, aren't.
+- All of this is proved for Text labels. What each call returns and refuses is also proved for Int and a simple variant, but the further laws in proved.stet, such as the round trips and the one about `rename_by_table`, aren't.
 - Other types of label are only tested: floats and tuples on drawn inputs, and sets, maps and records with their own `equals` on one input for each call. The sentences above leave out bad labels, such as NaN, and what happens to those is only tested.
 - Labels are only compared by `==`. If yours can be equal and still differ, as when `==` ignores case, one may replace another in a span without being listed.
 - Your own release proves that no call panics with your labels. If your program says `must not panic`, that covers your label's `==` too, so there it can't be a recursive type, or have an `equals` that may panic.
@@ -201,12 +219,12 @@ Text and panics:
 ## What's only tested
 - Which letter stands for which mark, the wording of messages, and what `span.of` returns.
 - That a program can be released whatever its labels, even if it says `must not panic`. test/release.sh releases programs that make every call with twelve types of label.
-- Speed, on inputs of 200,000 items that would stall a call that took quadratic time, by test/million.stet, which spreads and gathers a million pieces, and by test/million_tags.stet, which renames a million tags.
+- Speed, on inputs of 200,000 items that would stall a call that took quadratic time, by test/million.stet, which spreads and gathers a million pieces, by test/million_tags.stet, which renames a million tags, and by test/million_pairs.stet, which does that with a table of a million pairs.
 
 The tests also compare `decode`, `encode`, `encode_lossy`, `repair`, `rename` and `carry` with plain models on every small input, under each convention and policy, and `spread` and `gather` on small and drawn inputs.
 
 Encoding, decoding, repairing and carrying take linear time, apart from a sort of the spans in encoding and a few binary searches for each span in carrying. With ten million items and four million spans in order, each took under two seconds. With the spans shuffled, encoding took just over two, and carrying about fifteen, so sort a list that long first. Each tag holds a copy of its label.
 
-Renaming searches the table once for each span. A million spans with a table of fifty pairs take about a quarter of a second.
+`rename` takes about a quarter of a second for a million spans and fifty pairs. Making a `LabelTable` of a million pairs, and renaming a million spans by it, takes under half a second.
 
 Spreading a million pieces of ordinary text and gathering them again takes under a second. Both calls compare each piece with every word that it overlaps, and `gather` counts a word's pieces once for each label among them. So the time is quadratic if many pieces all overlap the same many words, or if one word has many pieces with many different labels.

@@ -1,7 +1,8 @@
 // Laws about several calls. This file is only here for its proofs, and users can't import it.
 import ./tagging {
   Convention, Edges, Extent, Letters, Mode, NotATag, Policy, Span, Tag, can_express, carry, decode,
-  encode, encode_lossy, gather, is_layout, material_of, parse_tag, rename, repair, spread,
+  encode, encode_lossy, gather, is_layout, material_of, parse_tag, rename, rename_by_table, repair,
+  spread,
 }
 
 // Spans that are in order and don't overlap come back exactly. Only IO asks anything more of them.
@@ -337,6 +338,22 @@ pub proof fn renaming_keeps_every_span(
       .map(span => { Span { ..span, label: tagging.new_label(span.label, pairs) } })
 
     tagging.runs_are_unique(decode(renamed, convention), expected, renamed)
+  }
+}
+
+// A table that's made of some pairs gives just the answer or the failure that they do.
+pub proof fn a_table_renames_as_its_pairs_do(
+  tags: [Tag<Text>],
+  convention: Convention,
+  pairs: [(Text, Text)],
+) {
+  spec names = tagging.LabelTable.new(pairs)
+  claim if rename(tags, convention, pairs) returns renamed {
+    rename_by_table(tags, convention, names) returns same and same == renamed
+  }
+
+  claim if rename(tags, convention, pairs) fails failure {
+    rename_by_table(tags, convention, names) fails same and same == failure
   }
 }
 

@@ -8,6 +8,13 @@ pub spec fn new_label<L: Equal + Owned>(label: L, pairs: [(L, L)]) -> L {
   if pairs.find_where(pair => pair.0 == label) is some(k) { pairs[k].1 } else { label }
 }
 
+// Whether the table gives every label the new one that these pairs do.
+spec fn LabelTable.stands_for<L: Key + Owned>(self, pairs: [(L, L)]) -> Bool {
+  every label: L {
+    (@new_labels.get(label) else label) == new_label(label, pairs)
+  }
+}
+
 // Whether each item is outside as it was before, or has its new label.
 pub spec fn have_new_labels<L: Equal + Owned>(
   after: [Tag<L>],

@@ -28,25 +28,73 @@ pub fn rename<L: Equal + Copy + Owned>(
     all_possible(tags, convention) and is_first_renamed_merge(first, tags, pairs)
   }
 
-  // It's the spans that are renamed, since two that touch may need a mark to keep them apart once
-  // they have the same label.
   runs = decode(tags, convention)
   spans = runs.map(span => Span { ..span, label: look_up(span.label, pairs) })
+  prove every at in 0..tags.size {
+    if labels_collide(tags, at, pairs) {
+      any k in 1..spans.size { spans[k].start == at and are_twins(spans[k - 1], spans[k]) }
+    }
+  } by {
+    collisions_are_between_spans(runs, tags, pairs, at)
+  }
+
+  write_renamed(spans, tags.size, convention)
+}
+
+// A table of pairs in which a label is found at once, however many there are. It can be made once,
+// and used for many calls.
+pub type LabelTable<L: Key + Owned> { new_labels: Map<L, L> }
+
+// Each pair has an old label and its new one, and the first pair for a label is used.
+pub fn LabelTable.new<L: Key + Copy + Owned>(pairs: [(L, L)]) -> LabelTable<L> {
+  claim result.stands_for(pairs)
+
+  var new_labels = Map<L, L>()
+  for done, (from, to) in pairs {
+    invariant every label: L {
+      new_labels.get(label) == pairs[..done].first_where(pair => pair.0 == label)?.1
+    }
+
+    if not new_labels.has(from) { new_labels[from] = to }
+  }
+
+  LabelTable { new_labels }
+}
+
+// Like `rename`, with the same answers and failures, but its time doesn't grow with the table.
+pub fn rename_by_table<L: Key + Copy + Owned>(
+  tags: [Tag<L>],
+  convention: Convention,
+  names: LabelTable<L>,
+) -> List<Tag<L>> fails Impossible<L> | Loss<L> {
+  claim if succeeds { result.size == tags.size }
+
+  runs = decode(tags, convention)
+  spans = runs.map(span => Span { ..span, label: names.new_labels.get(span.label) else span.label })
+  write_renamed(spans, tags.size, convention)
+}
+
+// It's the spans that are renamed, since two that touch may need a mark to keep them apart once
+// they have the same label.
+fn write_renamed<L: Equal + Copy + Owned>(
+  spans: [Span<L>],
+  size: Size,
+  convention: Convention,
+) -> List<Tag<L>> fails Loss<L> {
+  require spans.all(span => 0 <= span.start < span.end <= size)
+  claim if succeeds { result.size == size }
+
   if spans.first_where(span => not is_label(span.label)) is some(span) {
     fail Loss { span, cause: :bad_label }
   }
 
   for k in 1..spans.size {
     if convention == :io and are_twins(spans[k - 1], spans[k]) {
-      prove every at in 0..spans[k].start { not labels_collide(tags, at, pairs) } by {
-        collisions_are_between_spans(runs, tags, pairs, at)
-      }
-
       fail Loss { span: spans[k], cause: :merges_with(spans[k - 1]) }
     }
   }
 
-  write_tags(spans, tags.size, convention)
+  write_tags(spans, size, convention)
 }
 
 fn look_up<L: Equal + Copy + Owned>(label: L, pairs: [(L, L)]) -> L {

@@ -1,5 +1,5 @@
 // Renames a million tags by a table of a million pairs, which should take a few seconds at most.
-import tagging { Convention, Span, Tag }
+import tagging { Convention, LabelTable, Span, Tag }
 
 const count = 1_000_000
 const time_limit = 5s
@@ -20,7 +20,7 @@ fn expect_renamed(
   expected: [Tag<Text>],
 ) {
   began = Clock.monotonic()
-  renamed = tagging.rename(tags, convention, pairs)
+  renamed = tagging.rename_by_table(tags, convention, LabelTable(pairs))
   took = Clock.monotonic() - began
 
   Console.print("In {convention.name}, {tags.size} tags were renamed in {took}.")

@@ -36,7 +36,7 @@ fn main() {
 END
 
 every_call=$(cat <<'END'
-import local/tagging { Extent, Span }
+import local/tagging { Extent, LabelTable, Span, Tag }
 
 type Kind = person | place
 
@@ -96,6 +96,16 @@ fn try_label<L: Equal + Copy + Owned + Shown>(label: L) {
   if lines != ["tags:", tag, tag, tag, tag, tag, "2", "2", "2", "2"] { Console.print("{lines}") }
 }
 
+fn try_key<L: Key + Copy + Owned + Shown>(label: L) {
+  try_label(label)
+  tags = [Tag<L>.marked(:begin, label)]
+  renamed = tagging.rename_by_table(tags, :bio, LabelTable([(label, label)])) catch e {
+    return Console.print("{e}")
+  }
+
+  if renamed[0] != tags[0] { Console.print("{renamed}") }
+}
+
 // A release takes some seconds to prove that carried spans are in range, so one label tries that.
 fn try_carrying(words: [Extent]) {
   carried = tagging.carry([Span { start: 0, end: 1, label: 0.5 }], words, words, :refuse)
@@ -111,9 +121,9 @@ fn try_labels() {
   try_label<List<F64>>([0.5])
   try_label(Caseless { name: "Per" })
   try_label(Lawless { rank: 1 })
-  try_label<Text>("PER")
-  try_label(7)
-  try_label(Kind.person)
+  try_key<Text>("PER")
+  try_key(7)
+  try_key(Kind.person)
   try_carrying([Extent { start: 0, end: 3 }]) catch e { Console.print("{e}") }
   Console.print("{tagging.parse_tags(["B-PER"])}") catch e { Console.print("{e}") }
 }
@@ -138,6 +148,6 @@ type Nested = leaf(Text) | under(List<Nested>)
 
 fn main() {
   try_labels()
-  try_label(Nested.under([:leaf("PER")]))
+  try_key(Nested.under([:leaf("PER")]))
 }
 END

@@ -1,4 +1,4 @@
-import tagging { Convention, Impossible, Loss, Span, decode, rename }
+import tagging { Convention, Impossible, LabelTable, Loss, Span, decode, rename, rename_by_table }
 import ./helpers { Kind, all_layouts, all_sequences, has_twins, model_tags, span, tags }
 
 fn renamed(line: Str, convention: Convention, pairs: [(Str, Str)]) -> Text {
@@ -94,6 +94,25 @@ test "an impossible sequence fails just as it does in decoding, whatever the tab
           fault: e.fault,
         }
       }
+    }
+  }
+}
+
+test "one table serves many calls, and a label's first pair is used" {
+  names = LabelTable<Text>.new([("GPE", "LOC"), ("LOC", "PLACE"), ("GPE", "ORG")])
+  expect rename_by_table(tags("B-GPE I-GPE O B-PER"), :bio, names) == tags("B-LOC I-LOC O B-PER")
+  expect rename_by_table(tags("I-LOC"), :io, names) == tags("I-PLACE")
+}
+
+test "a table gives just the answers and failures that its pairs do" {
+  convention = each(Convention.all)
+  sequences = all_sequences(3)
+  for pairs in all_tables(each(0..=3)) {
+    names = LabelTable(pairs)
+    for sequence in sequences {
+      by_pairs = { "{rename(sequence, convention, pairs)}" } catch e { "{e}" }
+      by_table = { "{rename_by_table(sequence, convention, names)}" } catch e { "{e}" }
+      expect by_table == by_pairs
     }
   }
 }
