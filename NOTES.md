@@ -1,7 +1,7 @@
 # Notes
 
 ## Open questions
-- **Should renaming in IO merge two touching spans that end up with the same label?** It doesn't. With GPE to LOC, `I-GPE I-LOC` fails with a `Loss` that names both spans. The ticket lets several labels have one new name, and lists no such failure, but `I-LOC I-LOC` is one span, and rule 2 says that nothing is merged silently.
+None.
 
 ## Rules that must always hold
 1. Spans that don't overlap come back from a round trip exactly as they were, even neighbors with the same label.
@@ -47,16 +47,20 @@
 - Spread masks the pieces that don't count, and tags the others as one sequence, each span covering its words' counted pieces.
 - It trims a span to run from its first seen word to its last, or drops it if it has none, and lists those spans in the order given. An unseen word in the middle of a span changes nothing.
 - It refuses what `encode` refuses over the words, with the same failure, even in a span that it would drop. After that it refuses the leftmost two spans that would merge because only unseen words part them, naming them as given. A dropped span parts nothing.
+- A word that its pieces only partly cover is seen, so it's neither trimmed nor a cause for doubt.
+- All the pieces are taken for one text. If a sentence pair's offsets start again and happen not to go back, nothing is refused.
 - Gather ignores the pieces that don't count. A seen word gets the label that most of its counted pieces have, outside included, and the one that comes first on a tie. A label that doesn't equal itself votes for outside.
 - The word marks a start if the first piece with that label does, and an end if the last one does.
 - The seen words' tags are repaired as one sequence, so a span may run across unseen words, but never starts or ends on one. Spans, repairs and disputed words are in order, by position among all the words.
 - A word is disputed unless its counted pieces are all outside, or all have one good label, with no start marked after the first and no end before the last. So one bad label disputes its word, even on its only piece.
 - An unseen word doesn't make its span doubtful if any piece touches it, however little, even a piece of another span's word.
 - A span out of range or a wrong number of tags is reported first, then the words' extents as the source, then the pieces' as the target, and losses last.
-- A million pieces of ordinary text take a few seconds at most.
+- A million pieces of ordinary text take a few seconds at most. Each call goes through all the words that it's given, even if the pieces are only one window of them.
 
 ### Renaming
 - Each label is looked up once, and the first pair that has it as the old label is used. A pair that no tag uses does no harm, even if it has a label that doesn't equal itself.
 - Every span keeps its edges. Where two that touch end up with the same label, IOB1 and IOE1 mark the edge between them, so with GPE to LOC, `I-GPE I-LOC` becomes `I-LOC B-LOC` in IOB1. No other mark changes.
+- IO refuses to merge two such spans, and names both.
+- No table puts an item outside. With MISC to O, `B-MISC` becomes `B-O`, whose label is O.
 - Tags that are impossible before renaming fail first, just as in `decode`. Next comes the first span that would get a label that doesn't equal itself, and last the leftmost two that IO would merge. Those two failures are a `Loss`, whose spans have their new labels.
 - A million tags with a table of fifty pairs take a few seconds at most. With text labels, so do a million tags and a `LabelTable` of a million pairs, even if every span has a different label.

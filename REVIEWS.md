@@ -1,4 +1,5 @@
 # Reviews
+The bug below has been fixed, and the owner has settled every question. README.md and NOTES.md say what holds today.
 
 ## 2027-01-09, at 339b2b4
 **No bug found.**
