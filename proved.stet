@@ -86,8 +86,6 @@ pub proof fn good_spans_keep_their_items(
 
   if tagging.group_at(tags, span.start, convention, policy) is some(group) {
     tagging.group_has_one_label(group, tags, convention, policy)
-    prove span.end <= group.end
-    prove group.label == span.label
   }
 }
 
@@ -236,10 +234,7 @@ pub proof fn spread_spans_come_back(
     )
 
     repaired = repair(voted, convention, policy)
-    prove repaired.tags == voted
-    prove repaired.repairs.is_empty() by {
-      if repaired.repairs.first() is some(change) { prove change.was == change.now }
-    }
+    prove repaired.repairs.is_empty()
 
     filter_none(seen, word => not tagging.is_unanimous(tagging.votes_for(word, tags, owners)))
     tagging.runs_are_what_is_kept(back.spans, repaired.spans, spans, voted, seen, words.size)

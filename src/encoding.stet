@@ -189,6 +189,7 @@ fn write_tags<L: Equal + Copy + Owned>(
 
   var tags = List.filled(size, Tag<L>.outside)
   for k, span in spans {
+    // The spans so far have their tags.
     invariant tags.size == size
     invariant if is_layout(spans, size) { are_written(spans, k, tags, convention) }
 
