@@ -1,7 +1,7 @@
 # Notes
 
 ## Open questions
-None.
+- **May a program that says `must not panic` use a recursive type of label?** Its release refuses that, in every call that compares labels. Stet counts `==` on such a type as a possible panic wherever it's written, as it does an `equals` that may panic. Without that line, the program is released.
 
 ## Rules that must always hold
 1. Spans that don't overlap come back from a round trip exactly as they were, even neighbors with the same label.

@@ -93,6 +93,7 @@ data Block { word: Size, low: Size, high: Size } where low < high
 // Returns those of the `size` words that are seen, and those that aren't.
 fn split_words(size: Size, counted: [Counted]) -> (List<Block>, List<Int>) {
   claim result.0.all(block => block.word < size and block.high <= counted.size)
+  claim result.1.all(word => 0 <= word < size)
   claim every k in 0..result.0.size {
     every j in 0..k { result.0[j].word < result.0[k].word }
   }

@@ -51,6 +51,7 @@ pub fn carry<L: Copy + Owned>(
     result.spans.all(span => 0 <= span.start < span.end <= target.size)
   }
 
+  claim if succeeds { result.adjustments.all(each => 0 <= each.index < spans.size) }
   claim succeeds
     == (are_in_range(spans, source.size)
       and is_division(source)

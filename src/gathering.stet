@@ -43,6 +43,9 @@ pub fn gather<L: Equal + Copy + Owned>(
     result.spans.all(span => 0 <= span.start < span.end <= words.size)
   }
 
+  claim if succeeds { result.repairs.all(change => 0 <= change.at < words.size) }
+  claim if succeeds { result.disputed.all(word => 0 <= word < words.size) }
+  claim if succeeds { result.unseen.all(word => 0 <= word < words.size) }
   claim if succeeds { result.doubtful.all(k => 0 <= k < result.spans.size) }
   claim succeeds == (tags.size == pieces.size and is_division(words) and is_division(pieces))
   claim if succeeds {

@@ -35,6 +35,8 @@ pub fn spread<L: Equal + Copy + Owned>(
   claim succeeds
     == (is_good_input and can_express(spans, convention) and none_merge(spans, holders, convention))
   claim if succeeds { result.tags.size == pieces.size }
+  claim if succeeds { result.trims.all(each => 0 <= each.index < spans.size) }
+  claim if succeeds { result.unseen.all(word => 0 <= word < words.size) }
   claim if succeeds {
     every at in 0..pieces.size { (result.tags[at] is none) == (owners[at] is none) }
   }
@@ -164,6 +166,7 @@ fn mask<L: Copy + Owned>(tags: [Tag<L>], counted: [Counted], size: Size) -> List
 }
 
 fn list_trims<L: Equal + Copy + Owned>(spans: [Span<L>], counted: [Counted]) -> List<Trim<L>> {
+  claim result.all(each => 0 <= each.index < spans.size)
   claim if are_in_order(counted) { lists_trims(result, spans, holders_of(counted)) }
 
   var trims = List<Trim<L>>()

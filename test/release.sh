@@ -38,6 +38,8 @@ END
 every_call=$(cat <<'END'
 import local/tagging { Extent, LabelTable, Span, Tag }
 
+const two_words = [Extent { start: 0, end: 3 }, Extent { start: 4, end: 12 }]
+
 type Kind = person | place
 
 type Caseless { name: Text }
@@ -62,22 +64,21 @@ Lawless is Shown {
 }
 
 // Returns the first tag that each call wrote, and the size of each span that one found. It indexes
-// the answers and has a claim of its own, since both make a release look further into the package.
+// the answers, which a program that forbids panics has to prove safe.
 fn make_every_call<L: Equal + Copy + Owned + Shown>(label: L, words: [Extent]) -> List<Text> {
   require words.size >= 2
-  claim if succeeds { result.count(line => line.is_empty()) < result.size }
 
   spans = [Span { start: 0, end: 2, label }]
   tags = tagging.encode(spans, words.size, :bio)
   lossy = tagging.encode_lossy(spans, words.size, :bio).tags
-  training = tagging.spread(spans, words, words, :bio, :all).tags
+  training = tagging.spread(spans, words, words, :bio, :all)
   renamed = tagging.rename(tags, :bio, [(label, label)])
   repaired = tagging.repair(tags, :bio, :keep)
   carried = tagging.carry(spans, words, words, :refuse)
   gathered = tagging.gather(tags, words, words, :bio, :all, :keep)
 
   var lines: List<Text> = ["tags:"]
-  for tag in [tags[0], lossy[0], training[0] else :outside, renamed[0], repaired.tags[0]] {
+  for tag in [tags[0], lossy[0], training.tags[0] else :outside, renamed[0], repaired.tags[0]] {
     lines.push(tag.spelled())
   }
 
@@ -85,13 +86,19 @@ fn make_every_call<L: Equal + Copy + Owned + Shown>(label: L, words: [Extent]) -
   for span in repaired.spans { lines.push("{span.of(words).size}") }
   for span in carried.spans { lines.push("{span.end}") }
   for span in gathered.spans { lines.push("{span.of(words).size}") }
+  for change in repaired.repairs { lines.push("repaired: {tags[change.at]}") }
+  for each in carried.adjustments { lines.push("adjusted: {spans[each.index]}") }
+  for each in training.trims { lines.push("trimmed: {spans[each.index]}") }
+  for word in training.unseen { lines.push("unseen: {words[word]}") }
+  for change in gathered.repairs { lines.push("repaired: {words[change.at]}") }
+  for word in gathered.disputed { lines.push("disputed: {words[word]}") }
+  for word in gathered.unseen { lines.push("unseen: {words[word]}") }
   for k in gathered.doubtful { lines.push("doubtful: {gathered.spans[k]}") }
   lines
 }
 
 fn try_label<L: Equal + Copy + Owned + Shown>(label: L) {
-  words = [Extent { start: 0, end: 3 }, Extent { start: 4, end: 12 }]
-  lines = make_every_call(label, words) catch e { return Console.print("{e}") }
+  lines = make_every_call(label, two_words) catch e { return Console.print("{e}") }
   tag = "B-{label}"
   if lines != ["tags:", tag, tag, tag, tag, tag, "2", "2", "2", "2"] { Console.print("{lines}") }
 }
@@ -106,10 +113,15 @@ fn try_key<L: Key + Copy + Owned + Shown>(label: L) {
   if renamed[0] != tags[0] { Console.print("{renamed}") }
 }
 
-// A release takes some seconds to prove that carried spans are in range, so one label tries that.
-fn try_carrying(words: [Extent]) {
-  carried = tagging.carry([Span { start: 0, end: 1, label: 0.5 }], words, words, :refuse)
+// A claim of the program's own makes a release look further into the package, and so does showing
+// that carried spans are in range. That takes some seconds for each label, so only two try it.
+fn try_claiming<L: Equal + Copy + Owned + Shown>(label: L, words: [Extent]) -> Int {
+  require words.size >= 2
+  claim if succeeds { result >= words.sum(_ => 1) }
+
+  carried = tagging.carry([Span { start: 0, end: 1, label }], words, words, :refuse)
   for span in carried.spans { Console.print("{span.of(words)}") }
+  max(make_every_call(label, words).size, words.size)
 }
 
 fn try_labels() {
@@ -124,13 +136,15 @@ fn try_labels() {
   try_key<Text>("PER")
   try_key(7)
   try_key(Kind.person)
-  try_carrying([Extent { start: 0, end: 3 }]) catch e { Console.print("{e}") }
+  _ = try_claiming(0.5, two_words) catch e { Console.print("{e}") }
+  _ = try_claiming(Caseless { name: "Per" }, two_words) catch e { Console.print("{e}") }
   Console.print("{tagging.parse_tags(["B-PER"])}") catch e { Console.print("{e}") }
 }
 END
 )
 
 expected='[0..3]
+[0..3]
 [B-PER]'
 
 expect_release "$expected" <<END
