@@ -61,6 +61,18 @@ test "a target that was cut short loses nothing silently" {
   expect carry(spans, words, pieces[..3], :refuse) fails Mismatch { index: 0, .. }
 }
 
+test "a span's middle isn't compared, so it may lose or gain an item there" {
+  edges = each(Edges.all)
+  full = extents([(0, 3), (4, 7), (8, 11)])
+  gapped = extents([(0, 3), (8, 11)])
+
+  there = carry([span(0, 3, "X")], full, gapped, edges)
+  expect there.spans == [span(0, 2, "X")] and there.adjustments.is_empty()
+
+  back = carry([span(0, 2, "X")], gapped, full, edges)
+  expect back.spans == [span(0, 3, "X")] and back.adjustments.is_empty()
+}
+
 test "an item without material is never a span's edge" {
   expect carry([span(0, 7, "ALL")], pieces, pieces, :refuse).spans == [span(1, 6, "ALL")]
   empty = each(span(0, 1, "CLS"), span(2, 2, "GAP"))

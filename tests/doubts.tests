@@ -43,6 +43,28 @@ test "only the span that has the word with no piece is doubtful" {
   expect_doubts(outcome, [span(0, 1, "LOC"), span(1, 4, "PER")], [1])
 }
 
+test "the doubtful positions are among the spans that the policy leaves" {
+  line = tags("I-PER B-LOC O")
+  kept = gather(line, characters, couples, :bio, :all, :keep)
+  expect_doubts(kept, [span(0, 1, "PER"), span(2, 3, "LOC")], [0, 1])
+
+  dropped = gather(line, characters, couples, :bio, :all, :drop)
+  expect_doubts(dropped, [span(2, 3, "LOC")], [0])
+}
+
+test "a join across a word with no piece makes a span doubtful" {
+  words = extents([(0, 3), (4, 7), (8, 11), (12, 15)])
+  pieces = extents([(0, 3), (8, 11), (12, 15)])
+  line = tags("B-PER I-LOC O")
+
+  joined = gather(line, words, pieces, :bio, :all, :join)
+  expect_doubts(joined, [span(0, 3, "PER")], [0])
+  expect joined.repairs.map(each => "{each}") == ["I-LOC at item 2 became I-PER"]
+
+  kept = gather(line, words, pieces, :bio, :all, :keep)
+  expect_doubts(kept, [span(0, 1, "PER"), span(2, 3, "LOC")], [])
+}
+
 test "a piece that doesn't count can make a span doubtful" {
   outcome = gathered("B-PER I-PER", extents([(0, 8), (8, 9)]), extents([(0, 4), (4, 9)]))
   expect_doubts(outcome, [span(0, 1, "PER")], [0])

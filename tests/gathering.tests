@@ -65,6 +65,26 @@ test "positions are among all the words" {
   expect outcome.disputed.is_empty() and outcome.unseen == [1]
 }
 
+test "a window's positions count from the first word that's given" {
+  text = extents([(0, 3), (4, 7), (8, 11), (12, 15)])
+  window = extents([(0, 0), (4, 7), (8, 11), (0, 0)])
+  line = tags("O I-PER I-PER O")
+
+  whole = gather(line, text, window, :bio, :first, :keep)
+  expect whole.spans == [span(1, 3, "PER")] and whole.unseen == [0, 3]
+  expect repairs(whole) == ["I-PER at item 1 became B-PER"]
+
+  own = gather(line, text[1..3], window, :bio, :first, :keep)
+  expect own.spans == [span(0, 2, "PER")] and own.unseen.is_empty()
+  expect repairs(own) == ["I-PER at item 0 became B-PER"]
+  expect whole.doubtful.is_empty() and own.doubtful.is_empty()
+}
+
+test "a word that its piece only partly covers is gathered, and isn't listed" {
+  expect gather(tags("S-PER"), extents([(0, 8)]), extents([(0, 4)]), :bioes, :all, :keep)
+    == Gathered { spans: [span(0, 1, "PER")], repairs: [], disputed: [], unseen: [], doubtful: [] }
+}
+
 // Gathers one word from these pieces.
 fn gather_word<L: Equal + Copy + Owned>(votes: [Tag<L>], policy: Policy) -> Gathered<L> {
   letters = List.filled_by(votes.size, at => Extent { start: at, end: at + 1 })

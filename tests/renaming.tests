@@ -116,3 +116,11 @@ test "a table gives just the answers and failures that its pairs do" {
     }
   }
 }
+
+test "a label that's renamed to O is a label still, and its span stays" {
+  given = tags("B-MISC I-MISC O")
+  pairs: List<(Text, Text)> = [("MISC", "O")]
+  outcome = each(rename(given, :bio, pairs), rename_by_table(given, :bio, LabelTable(pairs)))
+  expect outcome.map(tag => tag.spelled()) == ["B-O", "I-O", "O"]
+  expect decode(outcome, :bio) == [span(0, 2, "O")]
+}

@@ -73,6 +73,18 @@ test "a piece between two words is masked, and an empty word is unseen" {
   expect line(outcome) == "B-X - E-X" and outcome.unseen == [1]
 }
 
+test "a word that its piece only partly covers isn't trimmed" {
+  outcome = spread([span(0, 1, "PER")], extents([(0, 8)]), extents([(0, 4)]), :bioes, :all)
+  expect line(outcome) == "S-PER" and outcome.trims.is_empty()
+}
+
+test "a sentence pair is taken for one text, if its offsets happen not to go back" {
+  pair = extents([(0, 0), (0, 3), (0, 0), (0, 3), (4, 9)])
+  outcome = spread([span(0, 1, "PER")], extents([(0, 3), (4, 9)]), pair, :bio, :first)
+  expect line(outcome) == "- B-PER - - O"
+  expect outcome.trims.is_empty() and outcome.unseen.is_empty()
+}
+
 test "offsets may be any numbers" {
   (low, high) = (Int.min_value(), Int.max_value())
   whole = extents([(low, high)])
