@@ -25,8 +25,8 @@ internal fn align(words: [Extent], pieces: [Extent], mode: Mode) -> List<Counted
     every piece in result { piece.word < words.size }
   }
 
-  source = Division(words, :source)
-  _ = pieces_of(pieces, :target)  // This checks that they're in order.
+  word_division = Division(words, :source)
+  _ = solid_items_of(pieces, :target)  // This checks that they're in order.
 
   var counted = List<Counted>()
   for at, piece in pieces {
@@ -34,7 +34,7 @@ internal fn align(words: [Extent], pieces: [Extent], mode: Mode) -> List<Counted
     invariant is_aligned_up_to(at, counted, words, pieces, mode)
 
     proof only_the_last_can_be_first(at, counted, words, pieces, mode)
-    word = find_owner(piece, source) else continue
+    word = find_owner(piece, word_division) else continue
     if mode == :all or counted.last()?.word != word { counted.push(Counted { at, word }) }
   }
 
@@ -43,37 +43,36 @@ internal fn align(words: [Extent], pieces: [Extent], mode: Mode) -> List<Counted
 }
 
 // Returns the word that shares the most material with the piece, and the earliest on a tie.
-fn find_owner(piece: Extent, words: Division) -> Size? {
-  claim result == owner_of(piece, words.items)
+fn find_owner(piece: Extent, word_division: Division) -> Size? {
+  spec words = word_division.items
+  claim result == owner_of(piece, words)
 
-  low = words.pieces.partition_point(word => word.end <= piece.start)
-  high = words.pieces.partition_point(word => word.start < piece.end)
+  solid_words = word_division.solid
+  low = solid_words.partition_point(word => word.end <= piece.start)
+  high = solid_words.partition_point(word => word.start < piece.end)
 
   // Offsets may be any numbers, so the length between two of them may not fit in an Int.
   var owner: Size? = none, most: i128 = 0
   for k in low..high {
     invariant match owner {
       none => most == 0
-      some(best) => best < words.items.size
+      some(best) => best < words.size
         and most > 0
-        and most == material_shared(piece, words.items[best])
-        and (every j in k..words.pieces.size { best < words.pieces[j].at })
+        and most == material_shared(piece, words[best])
+        and (every j in k..solid_words.size { best < solid_words[j].at })
         and every j in 0..k {
-          words.pieces[j].at >= best
-            or material_shared(piece, words.items[words.pieces[j].at]) < most
+          solid_words[j].at >= best or material_shared(piece, words[solid_words[j].at]) < most
         }
     }
 
-    invariant every j in 0..k {
-      material_shared(piece, words.items[words.pieces[j].at]) <= most
-    }
+    invariant every j in 0..k { material_shared(piece, words[solid_words[j].at]) <= most }
 
-    word = words.pieces[k]
+    word = solid_words[k]
     shared = i128(min(word.end, piece.end)) - i128(max(word.start, piece.start))
     if shared > most { (owner, most) = (word.at, shared) }
   }
 
-  proof if owner is some(best) { owner_is_unique(piece, best, words.items) }
+  proof if owner is some(best) { owner_is_unique(piece, best, words) }
   owner
 }
 

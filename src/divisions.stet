@@ -21,49 +21,49 @@ OutOfOrder is Shown {
   }
 }
 
-// An item that has some material, and its position among all the items.
-data Piece { at: Size, start: Int, end: Int }
+// An item is solid if it has some material. `at` is its position among all the items.
+data SolidItem { at: Size, start: Int, end: Int }
 
-// Returns the items that have material. An empty one may claim any offset, as [SEP] claims 0..0.
+// Returns the solid items. An empty one may claim any offset, as [SEP] claims 0..0.
 // The others may leave gaps, and may overlap, as the bytes of one character do.
-fn pieces_of(extents: [Extent], side: Side) -> List<Piece> fails OutOfOrder {
+fn solid_items_of(extents: [Extent], side: Side) -> List<SolidItem> fails OutOfOrder {
   claim succeeds == is_division(extents)
-  claim if succeeds { are_pieces(result, extents) }
+  claim if succeeds { are_solid_items(result, extents) }
   claim if fails first { first.side == side and is_first_out_of_order(first, extents) }
 
-  var pieces = List<Piece>()
+  var solid = List<SolidItem>()
   for at, extent in extents {
     if extent.start == extent.end { continue }
 
-    // The searches below are binary, and would miss a piece that's out of order.
-    goes_back = pieces.last() is some(previous)
+    // The searches below are binary, and would miss an item that's out of order.
+    goes_back = solid.last() is some(previous)
       and (extent.start < previous.start or extent.end < previous.end)
 
     if extent.end < extent.start or goes_back { fail OutOfOrder { side, at, extent } }
-    pieces.push(Piece { at, start: extent.start, end: extent.end })
+    solid.push(SolidItem { at, start: extent.start, end: extent.end })
   }
 
-  pieces
+  solid
 }
 
-// The items of a division, and the pieces among them.
-type Division { items: [Extent], pieces: List<Piece> }
-  claim are_pieces(@pieces, @items)
+// The items of a division, and the solid ones among them.
+type Division { items: [Extent], solid: List<SolidItem> }
+  claim are_solid_items(@solid, @items)
 
 fn Division.new(items: [Extent], side: Side) -> Division fails OutOfOrder {
-  Division { items, pieces: pieces_of(items, side) }
+  Division { items, solid: solid_items_of(items, side) }
 }
 
 // A run of items that starts and ends with some material, and the extent of that run.
 data Stretch { start: Int, end: Int, extent: Extent }
 
-// Returns the stretch of `pieces[low..high]`, or none if that has no pieces.
-fn stretch_of(pieces: [Piece], low: Int, high: Int) -> Stretch? {
-  require low >= 0, high <= pieces.size
+// Returns the stretch of `solid[low..high]`, or none if that has no items.
+fn stretch_of(solid: [SolidItem], low: Int, high: Int) -> Stretch? {
+  require low >= 0, high <= solid.size
 
   if low >= high { return none }
-  first = pieces[low]
-  last = pieces[high - 1]
+  first = solid[low]
+  last = solid[high - 1]
   Stretch {
     start: first.at,
     end: last.at + 1,
@@ -71,43 +71,43 @@ fn stretch_of(pieces: [Piece], low: Int, high: Int) -> Stretch? {
   }
 }
 
-// The extent of a span's pieces, and the part of it that no other piece shares. If others share all
-// of it, `unshared` is empty or reversed.
+// The extent of a span's solid items, and the part of it that no other item shares. If others share
+// all of it, `unshared` is empty or reversed.
 data Footprint { extent: Extent, unshared: Extent }
 
-// Returns where the span's pieces lie, or none if it has none.
+// Returns where the span's solid items lie, or none if it has none.
 fn locate<L: Owned>(span: Span<L>, source: Division) -> Footprint? {
   require 0 <= span.start <= span.end <= source.items.size
   claim result?.extent == material_of(span, source.items)
   claim result?.unshared == unshared_of(span, source.items)
 
-  low = source.pieces.partition_point(piece => piece.at < span.start)
-  high = source.pieces.partition_point(piece => piece.at < span.end)
-  extent = try stretch_of(source.pieces, low, high)?.extent
+  low = source.solid.partition_point(item => item.at < span.start)
+  high = source.solid.partition_point(item => item.at < span.end)
+  extent = try stretch_of(source.solid, low, high)?.extent
 
   var unshared = extent
   if low > 0 {
-    unshared.start = max(extent.start, source.pieces[low - 1].end)
+    unshared.start = max(extent.start, source.solid[low - 1].end)
   }
 
-  if high < source.pieces.size { unshared.end = min(extent.end, source.pieces[high].start) }
+  if high < source.solid.size { unshared.end = min(extent.end, source.solid[high].start) }
   Footprint { extent, unshared }
 }
 
-// The pieces that share some material with the extent.
+// The items that share some material with the extent.
 fn overlapping(extent: Extent, target: Division) -> Stretch? {
   claim is_taken(result, extent, target.items, :expand)
 
-  low = target.pieces.partition_point(piece => piece.end <= extent.start)
-  high = target.pieces.partition_point(piece => piece.start < extent.end)
-  stretch_of(target.pieces, low, high)
+  low = target.solid.partition_point(item => item.end <= extent.start)
+  high = target.solid.partition_point(item => item.start < extent.end)
+  stretch_of(target.solid, low, high)
 }
 
-// The pieces that lie wholly within the extent.
+// The solid items that lie wholly within the extent.
 fn contained(extent: Extent, target: Division) -> Stretch? {
   claim is_taken(result, extent, target.items, :shrink)
 
-  low = target.pieces.partition_point(piece => piece.start < extent.start)
-  high = target.pieces.partition_point(piece => piece.end <= extent.end)
-  stretch_of(target.pieces, low, high)
+  low = target.solid.partition_point(item => item.start < extent.start)
+  high = target.solid.partition_point(item => item.end <= extent.end)
+  stretch_of(target.solid, low, high)
 }

@@ -13,13 +13,13 @@ fn list_doubtful<L: Owned>(spans: [Span<L>], words: [Extent], pieces: [Extent]) 
 
   // A piece casts doubt whether or not it counts.
   owned = align(words, pieces, :all)
-  source = Division(words, :source)
-  target = Division(pieces, :target)
+  word_division = Division(words, :source)
+  piece_division = Division(pieces, :target)
 
   var doubtful = List<Int>()
   for k, span in spans {
-    if spills(span.start, span.end, owned, source, pieces)
-        or has_gap(span.start, span.end, words, target) {
+    if spills(span.start, span.end, owned, word_division, pieces)
+        or has_gap(span.start, span.end, words, piece_division) {
       doubtful.push(k)
     }
   }
@@ -33,15 +33,15 @@ inline fn spills(
   start: Int,
   end: Int,
   owned: [Counted],
-  words: Division,
+  word_division: Division,
   pieces: [Extent],
 ) -> Bool {
-  claim if are_counted(owned, owners_of(words.items, pieces, :all)) {
-    result == leaves_out_a_word(start, end, words.items, pieces)
+  claim if are_counted(owned, owners_of(word_division.items, pieces, :all)) {
+    result == leaves_out_a_word(start, end, word_division.items, pieces)
   }
 
   for k in count_before(start, owned)..count_before(end, owned) {
-    covered = overlapping(pieces[owned[k].at], words) else continue
+    covered = overlapping(pieces[owned[k].at], word_division) else continue
     if covered.start < start or covered.end > end { return true }
   }
 
@@ -49,9 +49,9 @@ inline fn spills(
 }
 
 // Whether one of the words from `start` up to `end` has material that no piece touches.
-fn has_gap(start: Int, end: Int, words: [Extent], pieces: Division) -> Bool {
+fn has_gap(start: Int, end: Int, words: [Extent], piece_division: Division) -> Bool {
   require 0 <= start <= end <= words.size
-  claim result == takes_in_a_gap(start, end, words, pieces.items)
+  claim result == takes_in_a_gap(start, end, words, piece_division.items)
 
-  words[start..end].any(word => word.start < word.end and overlapping(word, pieces) is none)
+  words[start..end].any(word => word.start < word.end and overlapping(word, piece_division) is none)
 }

@@ -1,24 +1,24 @@
-// How the pieces, and what a search of them finds, relate to the items that the claims speak of.
+// How the solid items, and what a search of them finds, relate to all the items.
 
 part of tagging
 
-// Whether the pieces are the items that have material, in order.
-spec fn are_pieces(pieces: [Piece], items: [Extent]) -> Bool {
-  (every piece in pieces {
-    0 <= piece.at < items.size
-      and piece.start < piece.end
-      and items[piece.at].start == piece.start
-      and items[piece.at].end == piece.end
+// Whether `solid` has just the items that have material, in order.
+spec fn are_solid_items(solid: [SolidItem], items: [Extent]) -> Bool {
+  (every each in solid {
+    0 <= each.at < items.size
+      and each.start < each.end
+      and items[each.at].start == each.start
+      and items[each.at].end == each.end
   })
-    and (every k in 0..pieces.size {
+    and (every k in 0..solid.size {
       every j in 0..k {
-        pieces[j].at < pieces[k].at
-          and pieces[j].start <= pieces[k].start
-          and pieces[j].end <= pieces[k].end
+        solid[j].at < solid[k].at
+          and solid[j].start <= solid[k].start
+          and solid[j].end <= solid[k].end
       }
     })
     and every at in 0..items.size {
-      not has_material(items[at]) or any piece in pieces { piece.at == at }
+      not has_material(items[at]) or any each in solid { each.at == at }
     }
 }
 
