@@ -228,7 +228,7 @@ pub proof fn spread_spans_come_back(
     holders = tagging.present(owners)
     seen = tagging.seen_of(words.size, holders)
     voted = seen.map(word => tagging.elected(tagging.votes_for(word, tags, owners)))
-    counted = tagging.align(words, pieces, mode)
+    counted = tagging.align(words, pieces).counted(mode)
     tagging.spread_tags_are_elected(
       spans, there.tags, tags, counted, owners, words.size, convention,
     )

@@ -7,38 +7,72 @@ pub type Mode =
   | first  // Only its first.
   | all    // Every one.
 
-// A piece that counts, by its position among all the pieces, and the word that it belongs to.
-internal data Counted { at: Size, word: Size }
+// A piece that belongs to a word, by their positions among all the pieces and all the words.
+internal data AlignedPiece { at: Size, word: Size }
 
-// Returns the pieces that count, in order. Neither division goes back, so their words are in order
-// too, and the pieces of each word stand together.
-internal fn align(words: [Extent], pieces: [Extent], mode: Mode) -> List<Counted> fails OutOfOrder {
+// The words, the pieces, and each piece that belongs to a word. Neither division goes back, so the
+// aligned pieces' words are in order too, and the pieces of each word stand together.
+internal type Alignment {
+  word_division: Division,
+  piece_division: Division,
+  aligned: List<AlignedPiece>,
+} where aligned.all(piece => piece.at < piece_division.items.size)
+  claim are_counted(@aligned, owners_of(@word_division.items, @piece_division.items, :all))
+
+fn Alignment.words(self) -> [Extent] { @word_division.items }
+fn Alignment.pieces(self) -> [Extent] { @piece_division.items }
+
+// Checks that the words and the pieces are in order, and finds whose piece each one is.
+internal fn align(words: [Extent], pieces: [Extent]) -> Alignment fails OutOfOrder {
   claim succeeds == (is_division(words) and is_division(pieces))
   claim if fails first { is_first_bad_extent(first, words, pieces) }
-  claim if succeeds { are_counted(result, owners_of(words, pieces, mode)) }
+  claim if succeeds { result.words() == words and result.pieces() == pieces }
   claim if succeeds {
-    holders_of(result) == present(owners_of(words, pieces, mode))
-  }
-
-  claim if succeeds { result.all(piece => piece.at < pieces.size) }
-  claim if succeeds {
-    every piece in result { piece.word < words.size }
+    result.words().size == words.size and result.pieces().size == pieces.size
   }
 
   word_division = Division(words, :source)
-  _ = solid_items_of(pieces, :target)  // This checks that they're in order.
+  piece_division = Division(pieces, :target)
 
-  var counted = List<Counted>()
-  for at, piece in pieces {
-    // The pieces so far have been counted just as they should be.
-    invariant is_aligned_up_to(at, counted, words, pieces, mode)
+  // An empty piece shares no material with any word.
+  var aligned = List<AlignedPiece>()
+  aligned.reserve(piece_division.solid.size)
+  for done, piece in piece_division.solid {
+    spec reached = if done == 0 { 0 } else { piece_division.solid[done - 1].at + 1 }
 
-    proof only_the_last_can_be_first(at, counted, words, pieces, mode)
-    word = find_owner(piece, word_division) else continue
-    if mode == :all or counted.last()?.word != word { counted.push(Counted { at, word }) }
+    // The pieces so far have been given to their words.
+    invariant is_aligned_up_to(reached, aligned, words, pieces)
+
+    proof if aligned.last() is some(last) {
+      owners_never_go_back(pieces[last.at], pieces[piece.at], words)
+    }
+
+    word = find_owner(Extent { start: piece.start, end: piece.end }, word_division) else continue
+    aligned.push(AlignedPiece { at: piece.at, word })
   }
 
-  proof present_items_are_counted(owners_of(words, pieces, mode), counted)
+  Alignment { word_division, piece_division, aligned }
+}
+
+// Returns the pieces that count, in order.
+internal fn Alignment.counted(self, mode: Mode) -> List<AlignedPiece> {
+  spec owners = owners_of(@words(), @pieces(), mode)
+  claim result.all(piece => piece.at < @pieces().size)
+  claim every piece in result { piece.word < @words().size }
+  claim are_counted(result, owners)
+  claim holders_of(result) == present(owners)
+
+  var counted = List<AlignedPiece>()
+  counted.reserve(@aligned.size)
+  for done, piece in @aligned {
+    // The aligned pieces so far have been counted just as they should be.
+    invariant is_counted_up_to(done, counted, @aligned, owners)
+
+    proof only_the_last_can_be_first(done, @aligned, @words(), @pieces(), mode)
+    if mode == :all or counted.last()?.word != piece.word { counted.push(piece) }
+  }
+
+  proof present_items_are_counted(owners, counted)
   counted
 }
 
@@ -49,11 +83,10 @@ fn find_owner(piece: Extent, word_division: Division) -> Size? {
 
   solid_words = word_division.solid
   low = solid_words.partition_point(word => word.end <= piece.start)
-  high = solid_words.partition_point(word => word.start < piece.end)
 
   // Offsets may be any numbers, so the length between two of them may not fit in an Int.
   var owner: Size? = none, most: i128 = 0
-  for k in low..high {
+  for k in low..solid_words.size {
     invariant match owner {
       none => most == 0
       some(best) => best < words.size
@@ -68,6 +101,7 @@ fn find_owner(piece: Extent, word_division: Division) -> Size? {
     invariant every j in 0..k { material_shared(piece, words[solid_words[j].at]) <= most }
 
     word = solid_words[k]
+    if word.start >= piece.end { break }
     shared = i128(min(word.end, piece.end)) - i128(max(word.start, piece.start))
     if shared > most { (owner, most) = (word.at, shared) }
   }
@@ -77,7 +111,7 @@ fn find_owner(piece: Extent, word_division: Division) -> Size? {
 }
 
 // Returns how many of the counted pieces belong to words before this one.
-fn count_before(word: Int, counted: [Counted]) -> Int {
+fn count_before(word: Int, counted: [AlignedPiece]) -> Int {
   claim 0 <= result <= counted.size
   claim if are_in_order(counted) {
     every k in 0..counted.size { (k < result) == (counted[k].word < word) }
@@ -90,7 +124,7 @@ fn count_before(word: Int, counted: [Counted]) -> Int {
 data Block { word: Size, low: Size, high: Size } where low < high
 
 // Returns those of the `size` words that are seen, and those that aren't.
-fn split_words(size: Size, counted: [Counted]) -> (List<Block>, List<Int>) {
+fn split_words(size: Size, counted: [AlignedPiece]) -> (List<Block>, List<Int>) {
   claim result.0.all(block => block.word < size and block.high <= counted.size)
   claim result.1.all(word => 0 <= word < size)
   claim every k in 0..result.0.size {

@@ -28,6 +28,7 @@ data SolidItem { at: Size, start: Int, end: Int }
 // The others may leave gaps, and may overlap, as the bytes of one character do.
 fn solid_items_of(extents: [Extent], side: Side) -> List<SolidItem> fails OutOfOrder {
   claim succeeds == is_division(extents)
+  claim if succeeds { result.all(item => item.at < extents.size) }
   claim if succeeds { are_solid_items(result, extents) }
   claim if fails first { first.side == side and is_first_out_of_order(first, extents) }
 
@@ -48,6 +49,7 @@ fn solid_items_of(extents: [Extent], side: Side) -> List<SolidItem> fails OutOfO
 
 // The items of a division, and the solid ones among them.
 type Division { items: [Extent], solid: List<SolidItem> }
+  where solid.all(item => item.at < items.size)
   claim are_solid_items(@solid, @items)
 
 fn Division.new(items: [Extent], side: Side) -> Division fails OutOfOrder {

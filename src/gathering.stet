@@ -21,6 +21,8 @@ pub data Gathered<L: Owned> {
   repairs: List<Repair<L>>,
   disputed: List<Int>,
   unseen: List<Int>,
+
+  // This came after the others, and the default keeps a program that builds a Gathered compiling.
   doubtful: List<Int> = [],
 }
 
@@ -72,7 +74,8 @@ pub fn gather<L: Equal + Copy + Owned>(
   }
 
   if tags.size != pieces.size { fail WrongCount { tags: tags.size, pieces: pieces.size } }
-  counted = align(words, pieces, mode)
+  alignment = align(words, pieces)
+  counted = alignment.counted(mode)
   (blocks, unseen) = split_words(words.size, counted)
 
   votes = counted.map(piece => tags[piece.at])
@@ -95,7 +98,7 @@ pub fn gather<L: Equal + Copy + Owned>(
   proof gathered_spans_can_be_encoded(
     spans, repaired.spans, repaired.tags, seen_words, words.size, convention,
   )
-  doubtful = list_doubtful(spans, words, pieces)
+  doubtful = list_doubtful(spans, alignment)
   Gathered {
     spans,
     repairs: repaired.repairs.map(change => Repair { ..change, at: blocks[change.at].word }),

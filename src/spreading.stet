@@ -62,7 +62,7 @@ pub fn spread<L: Equal + Copy + Owned>(
 
   // `encode` checks the ranges too, but bad extents are reported between those and its losses.
   check_ranges(spans, words.size)
-  counted = align(words, pieces, mode)
+  counted = align(words, pieces).counted(mode)
   _ = encode(spans, words.size, convention)
 
   sorted = left_to_right(spans)
@@ -76,7 +76,7 @@ pub fn spread<L: Equal + Copy + Owned>(
 }
 
 // Returns the span over the counted pieces of this span's words, or none if they have none.
-fn over_counted<L: Equal + Copy + Owned>(span: Span<L>, counted: [Counted]) -> Span<L>? {
+fn over_counted<L: Equal + Copy + Owned>(span: Span<L>, counted: [AlignedPiece]) -> Span<L>? {
   claim if result is some(moved) { 0 <= moved.start < moved.end <= counted.size }
   claim if are_in_order(counted) {
     (result is not none) == any_seen(span.start, span.end, holders_of(counted))
@@ -91,7 +91,7 @@ fn over_counted<L: Equal + Copy + Owned>(span: Span<L>, counted: [Counted]) -> S
 // Moves spans that are in order onto the counted pieces, and fails at the first two that merge.
 fn place<L: Equal + Copy + Owned>(
   spans: [Span<L>],
-  counted: [Counted],
+  counted: [AlignedPiece],
   convention: Convention,
 ) -> List<Span<L>> fails Loss<L> {
   spec is_ordered = are_in_order(counted) and follow_in_turn(spans)
@@ -147,7 +147,7 @@ fn place<L: Equal + Copy + Owned>(
 }
 
 // Puts the counted pieces' tags in their places among all `size` pieces.
-fn mask<L: Copy + Owned>(tags: [Tag<L>], counted: [Counted], size: Size) -> List<Tag<L>?> {
+fn mask<L: Copy + Owned>(tags: [Tag<L>], counted: [AlignedPiece], size: Size) -> List<Tag<L>?> {
   require tags.size == counted.size, counted.all(piece => piece.at < size)
   claim result.size == size
   claim if are_in_order(counted) {
@@ -165,7 +165,7 @@ fn mask<L: Copy + Owned>(tags: [Tag<L>], counted: [Counted], size: Size) -> List
   masked
 }
 
-fn list_trims<L: Equal + Copy + Owned>(spans: [Span<L>], counted: [Counted]) -> List<Trim<L>> {
+fn list_trims<L: Equal + Copy + Owned>(spans: [Span<L>], counted: [AlignedPiece]) -> List<Trim<L>> {
   claim result.all(each => 0 <= each.index < spans.size)
   claim if are_in_order(counted) { lists_trims(result, spans, holders_of(counted)) }
 
@@ -179,7 +179,7 @@ fn list_trims<L: Equal + Copy + Owned>(spans: [Span<L>], counted: [Counted]) -> 
 }
 
 // Returns the span from its first seen word to its last, or none if it has none.
-fn trim<L: Equal + Copy + Owned>(span: Span<L>, counted: [Counted]) -> Span<L>? {
+fn trim<L: Equal + Copy + Owned>(span: Span<L>, counted: [AlignedPiece]) -> Span<L>? {
   claim if are_in_order(counted) { is_kept(result, span, holders_of(counted)) }
 
   Span { start, end, label } = try over_counted(span, counted)

@@ -2,7 +2,7 @@
 
 part of tagging
 
-spec fn are_in_order(counted: [Counted]) -> Bool {
+spec fn are_in_order(counted: [AlignedPiece]) -> Bool {
   every k in 0..counted.size {
     every j in 0..k {
       counted[j].at < counted[k].at and counted[j].word <= counted[k].word
@@ -10,10 +10,10 @@ spec fn are_in_order(counted: [Counted]) -> Bool {
   }
 }
 
-spec fn holders_of(counted: [Counted]) -> [Int] { counted.map(piece => Int(piece.word)) }
+spec fn holders_of(counted: [AlignedPiece]) -> [Int] { counted.map(piece => Int(piece.word)) }
 
 // Whether these are just the pieces that have an owner, in order.
-spec fn are_counted(counted: [Counted], owners: [Int?]) -> Bool {
+spec fn are_counted(counted: [AlignedPiece], owners: [Int?]) -> Bool {
   are_in_order(counted)
     and (every piece in counted { piece.at < owners.size and owners[piece.at] == piece.word })
     and every at in 0..owners.size {
@@ -34,54 +34,58 @@ proof fn owners_never_go_back(a: Extent, b: Extent, words: [Extent]) {
   }
 }
 
-// Whether these are the pieces that count among the first `done`. Each word that has any piece
-// there has one of these.
+// Whether these are the pieces that belong to a word among the first `done`.
 spec fn is_aligned_up_to(
   done: Int,
-  counted: [Counted],
+  aligned: [AlignedPiece],
   words: [Extent],
   pieces: [Extent],
-  mode: Mode,
 ) -> Bool {
   0 <= done <= pieces.size
-    and are_in_order(counted)
-    and (every piece in counted {
-      piece.at < done and counts_for(piece.at, words, pieces, mode) == piece.word
-    })
-    and (every at in 0..done {
-      counts_for(at, words, pieces, mode) is none or any piece in counted { piece.at == at }
+    and are_in_order(aligned)
+    and (every piece in aligned {
+      piece.at < done and owner_of(pieces[piece.at], words) == piece.word
     })
     and every at in 0..done {
-      if owner_of(pieces[at], words) is some(word) {
-        counted.last() is some(last) and word <= last.word
-      }
+      owner_of(pieces[at], words) is none or any piece in aligned { piece.at == at }
     }
 }
 
-// Since the owners are in order, the last counted piece tells whether a word has had one yet.
+// Whether these are the pieces that count among the first `done` aligned ones, and the last of
+// them has the word that was reached.
+spec fn is_counted_up_to(
+  done: Int,
+  counted: [AlignedPiece],
+  aligned: [AlignedPiece],
+  owners: [Int?],
+) -> Bool {
+  0 <= done <= aligned.size
+    and are_in_order(counted)
+    and counted.last()?.word == aligned[..done].last()?.word
+    and (every piece in counted {
+      aligned[..done].has(piece) and owners.get(piece.at) is some(some(word)) and word == piece.word
+    })
+    and every piece in aligned[..done] { owners.get(piece.at) is some(none) or counted.has(piece) }
+}
+
+// Since the owners are in order, the aligned piece before tells whether a word has had one yet.
 proof fn only_the_last_can_be_first(
-  at: Int,
-  counted: [Counted],
+  k: Int,
+  aligned: [AlignedPiece],
   words: [Extent],
   pieces: [Extent],
   mode: Mode,
 ) {
-  require is_division(words), is_division(pieces), at < pieces.size
-  require is_aligned_up_to(at, counted, words, pieces, mode)
+  require are_counted(aligned, owners_of(words, pieces, :all)), 0 <= k < aligned.size
 
-  spec owner = owner_of(pieces[at], words)
-  claim if owner is some(word) and counted.last() is some(last) { last.word <= word }
-  claim counts_for(at, words, pieces, mode)
-    == if mode == :all or counted.last()?.word != owner { owner } else { none }
-
-  // Both pieces have material, so this one starts and ends no earlier than the last.
-  if counted.last() is some(last) and owner is not none {
-    owners_never_go_back(pieces[last.at], pieces[at], words)
-  }
+  spec piece = aligned[k]
+  spec counts = mode == :all or k == 0 or aligned[k - 1].word != piece.word
+  claim owners_of(words, pieces, mode)[piece.at]
+    == if counts { some(Int(piece.word)) } else { none }
 }
 
 // A list that has items just at the counted pieces' positions has them in the same order.
-proof fn present_items_are_counted<T: Exact>(items: [T?], counted: [Counted]) {
+proof fn present_items_are_counted<T: Exact>(items: [T?], counted: [AlignedPiece]) {
   require are_in_order(counted)
   require every piece in counted { piece.at < items.size and items[piece.at] is not none }
   require every at in 0..items.size {

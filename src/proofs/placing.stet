@@ -10,7 +10,7 @@ spec fn follow_in_turn<L: Owned>(spans: [Span<L>]) -> Bool {
 }
 
 // Whether `moved` has just the counted pieces of the span's words.
-spec fn is_moved<L: Equal + Owned>(moved: Span<L>, span: Span<L>, counted: [Counted]) -> Bool {
+spec fn is_moved<L: Equal + Owned>(moved: Span<L>, span: Span<L>, counted: [AlignedPiece]) -> Bool {
   0 <= moved.start < moved.end <= counted.size
     and moved.label == span.label
     and every k in 0..counted.size {
@@ -23,7 +23,7 @@ spec fn is_moved<L: Equal + Owned>(moved: Span<L>, span: Span<L>, counted: [Coun
 spec fn are_placed<L: Equal + Owned>(
   placed: [Span<L>],
   spans: [Span<L>],
-  counted: [Counted],
+  counted: [AlignedPiece],
 ) -> Bool {
   (every moved in placed {
     any span in spans { is_moved(moved, span, counted) }
@@ -38,7 +38,7 @@ proof fn placed_spans_cover_words<L: Equal + Owned>(
   placed: [Span<L>],
   spans: [Span<L>],
   tags: [Tag<L>],
-  counted: [Counted],
+  counted: [AlignedPiece],
 ) {
   require are_in_order(counted), tags.size == counted.size
   require are_placed(placed, spans, counted), are_runs(placed, tags)
@@ -51,7 +51,7 @@ spec fn is_last_placed<L: Equal + Owned>(
   last: Span<L>?,
   previous: Int,
   spans: [Span<L>],
-  counted: [Counted],
+  counted: [AlignedPiece],
 ) -> Bool {
   (if last is some(moved) {
     0 <= previous < spans.size and is_moved(moved, spans[previous], counted)
@@ -69,7 +69,7 @@ proof fn only_the_last_can_merge<L: Equal + Owned>(
   last: Span<L>?,
   previous: Int,
   spans: [Span<L>],
-  counted: [Counted],
+  counted: [AlignedPiece],
   convention: Convention,
 ) {
   require are_in_order(counted), follow_in_turn(spans), 0 <= k < spans.size

@@ -185,7 +185,7 @@ internal proof fn spread_tags_are_elected<L: Equal + Owned>(
   spans: [Span<L>],
   spread_tags: [Tag<L>?],
   tags: [Tag<L>],
-  counted: [Counted],
+  counted: [AlignedPiece],
   owners: [Int?],
   size: Int,
   convention: Convention,

@@ -3,7 +3,7 @@
 part of tagging
 
 // Whether the word's counted pieces are those from `low` up to `high`.
-spec fn is_block(low: Int, high: Int, word: Int, counted: [Counted]) -> Bool {
+spec fn is_block(low: Int, high: Int, word: Int, counted: [AlignedPiece]) -> Bool {
   0 <= low <= high <= counted.size and every k in 0..counted.size {
     (k < low) == (counted[k].word < word) and (k < high) == (counted[k].word <= word)
   }
@@ -16,7 +16,7 @@ proof fn votes_stand_together<L: Equal + Owned>(
   high: Int,
   word: Int,
   tags: [Tag<L>],
-  counted: [Counted],
+  counted: [AlignedPiece],
   owners: [Int?],
 ) {
   require are_counted(counted, owners), tags.size == owners.size, is_block(low, high, word, counted)
