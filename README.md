@@ -214,7 +214,7 @@ Text and panics:
 - Labels are only compared by `==`. If yours can be equal and still differ, as when `==` ignores case, one may replace another in a span without being listed.
 - Your own release proves that no call panics with your labels. If your program says `must not panic`, that covers your label's `==` too, so there it can't be a recursive type, or have an `equals` that may panic.
 - Your own proofs can rely, with any label, on how many tags a call returns, and on its spans and the positions that it lists being in range. The other claims may be false of a label such as NaN, or too hard to prove for it.
-- The proofs rest on the definitions in src/meaning.stet, src/losses.stet, src/policies.stet, src/landings.stet, src/belonging.stet, src/coverings.stet, src/elections.stet, src/doubts.stet and src/names.stet. Those and the tests' models are this package's own reading of the conventions, and weren't compared with another tool.
+- The proofs rest on the definitions in src/specs/. Those and the tests' models are this package's own reading of the conventions, and weren't compared with another tool.
 
 ## What's only tested
 - Which letter stands for which mark, the wording of messages, and what `span.of` returns.

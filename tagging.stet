@@ -8,38 +8,47 @@ pub module
 // only speaks of positions, and there's no `proved require`. test/release.sh checks that.
 must not panic
 
+// The code that runs is directly in src/. The calls share these files.
 part src/tags
 part src/conventions
-part src/meaning
+part src/divisions
+part src/aligning
+
+// Each job has a file, and gathering has a second for its doubtful spans.
 part src/decoding
 part src/encoding
-part src/losses
 part src/repairing
-part src/policies
-part src/divisions
-part src/carrying
-part src/landings
-part src/aligning
-part src/belonging
-part src/spreading
-part src/coverings
-part src/gathering
-part src/elections
-part src/doubting
-part src/doubts
 part src/renaming
-part src/names
-part src/proofs/colliding
-part src/proofs/counting
-part src/proofs/grouping
-part src/proofs/owning
-part src/proofs/placing
-part src/proofs/returning
+part src/carrying
+part src/spreading
+part src/gathering
+part src/doubting
+
+// src/specs/ says what the right answers are, for the claims, and is never compiled. Each file has
+// the name of the one that it judges. It deliberately calls none of the code, so that one slip
+// can't change both.
+part src/specs/conventions
+part src/specs/aligning
+part src/specs/encoding
+part src/specs/repairing
+part src/specs/renaming
+part src/specs/carrying
+part src/specs/spreading
+part src/specs/gathering
+part src/specs/doubting
+
+// src/proofs/ helps the prover to get from the code to the specs, and no promise to a user depends
+// on its wording. Its files are named in the same way, apart from round_trip, which serves a law in
+// proved.stet.
 part src/proofs/runs
-part src/proofs/searching
-part src/proofs/sifting
-part src/proofs/voting
-part src/proofs/writing
+part src/proofs/divisions
+part src/proofs/aligning
+part src/proofs/encoding
+part src/proofs/repairing
+part src/proofs/renaming
+part src/proofs/spreading
+part src/proofs/gathering
+part src/proofs/round_trip
 
 // The items from `start` up to, but not including, `end`.
 pub data Span<L: Owned> { start: Int, end: Int, label: L }
