@@ -9,8 +9,11 @@ pub module
 must not panic
 
 // The code that runs is directly in src/. The calls share these files.
+part src/spans
 part src/tags
 part src/conventions
+part src/runs
+part src/losses
 part src/divisions
 part src/aligning
 
@@ -26,8 +29,11 @@ part src/doubting
 
 // src/specs/ says what the right answers are, for the claims, and is never compiled. Each file has
 // the name of the one that it judges. It deliberately calls none of the code, so that one slip
-// can't change both.
+// can't change both. The specs are for types of label whose values all equal themselves.
+part src/specs/spans
 part src/specs/conventions
+part src/specs/runs
+part src/specs/divisions
 part src/specs/aligning
 part src/specs/encoding
 part src/specs/repairing
@@ -49,36 +55,3 @@ part src/proofs/renaming
 part src/proofs/spreading
 part src/proofs/gathering
 part src/proofs/round_trip
-
-// The items from `start` up to, but not including, `end`.
-pub data Span<L: Owned> { start: Int, end: Int, label: L }
-
-Span<L: Shown + Owned> is Shown {
-  fn text(self) -> Text { "{@label} {@start}..{@end}" }
-}
-
-// Returns the items that the span covers. It has to lie within them.
-pub fn Span.of<L: Owned, Item>(self, items: [Item]) -> [Item] {
-  require 0 <= @start <= @end <= items.size
-
-  items[@start..@end]
-}
-
-// A span ends before it starts, or doesn't lie within the `size` items that there are.
-pub data OutOfRange { start: Int, end: Int, size: Int }
-
-OutOfRange is Shown {
-  fn text(self) -> Text { "the span {@start}..{@end} isn't a range within 0..{@size}" }
-}
-
-fn check_ranges<L: Owned>(spans: [Span<L>], size: Int) fails OutOfRange {
-  claim if succeeds { spans.all(span => 0 <= span.start <= span.end <= size) }
-  claim succeeds == are_in_range(spans, size)
-  claim if fails first { is_first_out_of_range(first, spans, size) }
-
-  for span in spans {
-    if not (0 <= span.start <= span.end <= size) {
-      fail OutOfRange { start: span.start, end: span.end, size }
-    }
-  }
-}

@@ -9,6 +9,12 @@ part of tagging
 // another that has the same label.
 type Marking = nowhere | between_twins | everywhere
 
+table is_marked(marking: Marking, touches_twin: Bool) -> Bool {
+  :nowhere       | _ => false
+  :between_twins | _ => touches_twin
+  :everywhere    | _ => true
+}
+
 // `bio` is also known as IOB2, and `bioes` as IOBES, BILOU or BMES.
 pub table Convention | starts: Marking | ends: Marking {
   io                 | :nowhere        | :nowhere
@@ -26,9 +32,6 @@ pub type Fault =
   | unfinished     // It leaves its span open, and the next tag doesn't continue that.
   | needless_mark  // IOB1 and IOE1 only mark an edge that touches a span with the same label.
   | bad_label      // Its label doesn't equal itself, as NaN doesn't.
-
-fn Mark.marks_start(self) -> Bool { self is :begin | :single }
-fn Mark.marks_end(self) -> Bool { self is :end | :single }
 
 // Whether the tags on both sides of a boundary have the same label.
 fn labels_match<L: Equal + Owned>(tags: [Tag<L>], boundary: Int) -> Bool {

@@ -44,29 +44,3 @@ pub fn decode<L: Equal + Copy + Owned>(tags: [Tag<L>], convention: Convention) -
 
   read_runs(tags)
 }
-
-// Returns a span for each run of tags that continue one another, whether or not they're possible.
-// A tag with a bad label is in no run.
-fn read_runs<L: Equal + Copy + Owned>(tags: [Tag<L>]) -> List<Span<L>> {
-  claim result.all(span => 0 <= span.start < span.end <= tags.size)
-  claim are_runs(result, tags)
-
-  var runs = List<Span<L>>(), start = 0
-  for at, tag in tags {
-    invariant 0 <= start <= at and not continues(tags, start)
-    invariant every i in start + 1..at + 1 { continues(tags, i) }
-
-    // Everything before the open run has been read.
-    invariant is_layout(runs, start) and every run in runs { is_run(run, tags) }
-    invariant every i in 0..start { tags[i] is :outside or is_covered(i, runs) }
-
-    if is_crossed(tags, at + 1) { continue }
-    if tag is :marked(_, label) and is_label(label) {
-      runs.push(Span { start, end: at + 1, label })
-    }
-
-    start = at + 1
-  }
-
-  runs
-}

@@ -2,26 +2,6 @@
 
 part of tagging
 
-// A span that wouldn't come back from the tags as it was.
-pub data Loss<L: Owned> { span: Span<L>, cause: Cause<L> }
-
-pub type Cause<L: Owned> =
-  | empty                 // It has no item to put a tag on.
-  | overlaps(Span<L>)     // An item has only one tag, and that other span got it.
-  | merges_with(Span<L>)  // IO can't tell it from the span that it follows, which has its label.
-  | bad_label             // Its label doesn't equal itself, as NaN doesn't.
-
-Loss<L: Shown + Owned> is Shown {
-  fn text(self) -> Text {
-    match @cause {
-      :empty => "the span {@span} has no items to tag"
-      :bad_label => "the span {@span} has a label that doesn't equal itself"
-      :overlaps(other) => "the span {@span} overlaps {other}"
-      :merges_with(other) => "the span {@span} can't be told apart from {other}"
-    }
-  }
-}
-
 pub data Encoded<L: Owned> { tags: List<Tag<L>>, losses: List<Loss<L>> }
 
 // Returns a tag for each of `size` items. The spans may be in any order. It fails with the first
@@ -90,20 +70,6 @@ pub fn encode_lossy<L: Equal + Copy + Owned>(
   Encoded { tags, losses }
 }
 
-internal fn left_to_right<L: Copy + Owned>(spans: [Span<L>]) -> List<Span<L>> {
-  claim is_permutation(result, spans)
-  claim every k in 0..result.size {
-    every j in 0..k { result[j].start <= result[k].start }
-  }
-
-  claim result.sorted((a, b) => goes_first(a, b))
-  claim keeps_ties(result, spans, (a, b) => goes_first(a, b))
-
-  var sorted = copy spans
-  sorted.sort_with((a, b) => a.start < b.start or (a.start == b.start and a.end > b.end))
-  sorted
-}
-
 // Returns the spans that get tags, and the losses.
 fn sift<L: Equal + Copy + Owned>(
   spans: [Span<L>],
@@ -155,60 +121,4 @@ fn sift<L: Equal + Copy + Owned>(
   }
 
   (kept, losses)
-}
-
-fn are_twins<L: Equal + Owned>(first: Span<L>, second: Span<L>) -> Bool {
-  first.end == second.start and first.label == second.label
-}
-
-table is_marked(marking: Marking, touches_twin: Bool) -> Bool {
-  :nowhere       | _ => false
-  :between_twins | _ => touches_twin
-  :everywhere    | _ => true
-}
-
-table mark_for(marks_start: Bool, marks_end: Bool) -> Mark {
-  true  | true  => :single
-  true  | false => :begin
-  false | true  => :end
-  false | false => :inside
-}
-
-fn write_tags<L: Equal + Copy + Owned>(
-  spans: [Span<L>],
-  size: Size,
-  convention: Convention,
-) -> List<Tag<L>> {
-  require spans.all(span => 0 <= span.start < span.end <= size)
-  claim result.size == size
-  claim if is_layout(spans, size) {
-    all_possible(result, convention) and labels_items(spans, result)
-  }
-
-  claim if is_layout(spans, size) and stay_apart(spans, convention) { are_runs(spans, result) }
-
-  var tags = List.filled(size, Tag<L>.outside)
-  for k, span in spans {
-    // The spans so far have their tags.
-    invariant tags.size == size
-    invariant if is_layout(spans, size) { are_written(spans, k, tags, convention) }
-
-    marks_start = is_marked(convention.starts, k > 0 and are_twins(spans[k - 1], span))
-    marks_end = is_marked(convention.ends, k + 1 < spans.size and are_twins(span, spans[k + 1]))
-    for at in span.start..span.end {
-      mark = mark_for(marks_start and at == span.start, marks_end and at == span.end - 1)
-      tags[at] = :marked(mark, span.label)
-    }
-  }
-
-  proof if is_layout(spans, size) {
-    prove every k in 0..spans.size {
-      (every at in spans[k].start..spans[k].end { is_possible(tags, at, convention) })
-        and if stay_apart(spans, convention) { is_run(spans[k], tags) }
-    } by {
-      written_span_reads_back(spans, k, tags, convention)
-    }
-  }
-
-  tags
 }

@@ -5,6 +5,16 @@ part of tagging
 // Where an item stands in its span. A convention says which marks are used, and when.
 pub type Mark = begin | inside | end | single
 
+fn Mark.marks_start(self) -> Bool { self is :begin | :single }
+fn Mark.marks_end(self) -> Bool { self is :end | :single }
+
+table mark_for(marks_start: Bool, marks_end: Bool) -> Mark {
+  true  | true  => :single
+  true  | false => :begin
+  false | true  => :end
+  false | false => :inside
+}
+
 // An item is outside every span, or has a mark and its span's label.
 pub type Tag<L: Owned> = outside | marked(Mark, L)
 

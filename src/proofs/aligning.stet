@@ -119,3 +119,12 @@ internal proof fn first_piece_counts(word: Int, words: [Extent], pieces: [Extent
     prove owners[at] == word
   }
 }
+
+// Whether the word's counted pieces are those from `low` up to `high`.
+spec fn is_block(low: Int, high: Int, word: Int, counted: [AlignedPiece]) -> Bool {
+  0 <= low <= high <= counted.size and every k in 0..counted.size {
+    (k < low) == (counted[k].word < word) and (k < high) == (counted[k].word <= word)
+  }
+}
+
+spec fn words_of(blocks: [Block]) -> [Int] { blocks.map(block => Int(block.word)) }

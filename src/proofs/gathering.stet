@@ -2,15 +2,6 @@
 
 part of tagging
 
-// Whether the word's counted pieces are those from `low` up to `high`.
-spec fn is_block(low: Int, high: Int, word: Int, counted: [AlignedPiece]) -> Bool {
-  0 <= low <= high <= counted.size and every k in 0..counted.size {
-    (k < low) == (counted[k].word < word) and (k < high) == (counted[k].word <= word)
-  }
-}
-
-spec fn words_of(blocks: [Block]) -> [Int] { blocks.map(block => Int(block.word)) }
-
 proof fn votes_stand_together<L: Equal + Owned>(
   low: Int,
   high: Int,

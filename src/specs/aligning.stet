@@ -1,11 +1,6 @@
-// Whose piece each one should be, for the claims. These definitions compare every piece with every
-// word, and share nothing with the searches that they judge. They're never compiled.
+// Whose piece each one should be. These definitions compare every piece with every word.
 
 part of tagging
-
-pub spec fn material_shared(a: Extent, b: Extent) -> Int {
-  max(0, min(a.end, b.end) - max(a.start, b.start))
-}
 
 // Whether the word shares some of the piece, more than any earlier word, and no less than any
 // other.
@@ -47,12 +42,4 @@ pub spec fn seen_of(size: Int, holders: [Int]) -> [Int] {
 
 pub spec fn unseen_of(size: Int, holders: [Int]) -> [Int] {
   range_list(0, size).filter(word => not holders.has(word))
-}
-
-// Whether this names the first extent that's out of order in the words, or else in the pieces.
-pub spec fn is_first_bad_extent(named: OutOfOrder, words: [Extent], pieces: [Extent]) -> Bool {
-  match named.side {
-    :source => is_first_out_of_order(named, words)
-    :target => is_division(words) and is_first_out_of_order(named, pieces)
-  }
 }

@@ -1,28 +1,6 @@
-// Where a carried span should land, for the claims. These definitions look at every item, and share
-// nothing with the binary searches that they judge. They're never compiled.
+// Where a carried span should land. These definitions look at every item, with no binary search.
 
 part of tagging
-
-pub spec fn has_material(item: Extent) -> Bool { item.start < item.end }
-
-// Whether no item is reversed, and those with material never go back.
-pub spec fn is_division(items: [Extent]) -> Bool {
-  (every item in items { item.start <= item.end }) and every k in 0..items.size {
-    every j in 0..k {
-      if has_material(items[j]) and has_material(items[k]) {
-        items[j].start <= items[k].start and items[j].end <= items[k].end
-      }
-    }
-  }
-}
-
-// Whether this names the first item that keeps these from being a division.
-pub spec fn is_first_out_of_order(named: OutOfOrder, items: [Extent]) -> Bool {
-  0 <= named.at < items.size
-    and named.extent == items[named.at]
-    and is_division(items[..named.at])
-    and not is_division(items[..named.at + 1])
-}
 
 // From the start of the span's first item that has material, to the end of its last.
 pub spec fn material_of<L: Owned>(span: Span<L>, source: [Extent]) -> Extent? {

@@ -1,5 +1,4 @@
-// Which gathered spans should be doubtful, for the claims. These definitions compare every piece
-// with every word, and share nothing with the searches that they judge. They're never compiled.
+// Which gathered spans should be doubtful. These definitions compare every piece with every word.
 
 part of tagging
 

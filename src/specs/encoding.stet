@@ -1,16 +1,6 @@
-// Which spans an encoding should tag and list, for the claims. These definitions look at every
-// earlier span, and share nothing with the code that they judge. They're never compiled.
+// Which spans an encoding should tag and list. These definitions look at every earlier span.
 
 part of tagging
-
-// Whether `a` has its turn before `b`, wherever they stand in the caller's list.
-pub spec fn goes_first<L: Owned>(a: Span<L>, b: Span<L>) -> Bool {
-  if a.start == b.start { a.end - a.start > b.end - b.start } else { a.start < b.start }
-}
-
-pub spec fn share_an_item<L: Owned>(a: Span<L>, b: Span<L>) -> Bool {
-  max(a.start, b.start) < min(a.end, b.end)
-}
 
 // The spans that get tags when these take turns: each that has items, and finds all of them free.
 pub spec fn tagged_of<L: Owned>(turns: [Span<L>]) -> [Span<L>] {
@@ -79,4 +69,8 @@ pub spec fn is_accounted_for<L: Equal + Owned>(
 ) -> Bool {
   (span.start < span.end and is_run(span, tags))
     or any loss in losses { loss.span == span or loss.cause == :merges_with(span) }
+}
+
+pub spec fn is_reported<L: Equal + Owned>(span: Span<L>, losses: [Loss<L>]) -> Bool {
+  any loss in losses { loss.span == span }
 }

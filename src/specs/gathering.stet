@@ -1,5 +1,4 @@
-// Which tag a word should get, for the claims. These definitions count every piece's vote afresh,
-// and share nothing with the code that they judge. They're never compiled.
+// Which tag a word should get. These definitions count every piece's vote afresh.
 
 part of tagging
 

@@ -1,5 +1,4 @@
-// What a table of labels should do to tags, for the claims. These definitions look at items and not
-// at spans, and share nothing with the code that they judge. They're never compiled.
+// What a table of labels should do to tags. These definitions look at items and not at spans.
 
 part of tagging
 

@@ -1,5 +1,4 @@
-// Which spans a repair should leave, for the claims. These definitions look only at the given tags,
-// and share nothing with the code that they judge. They're never compiled.
+// Which spans a repair should leave, and what it should list. These definitions look only at tags.
 
 part of tagging
 
@@ -71,4 +70,23 @@ pub spec fn are_survivors<L: Equal + Owned>(
   (every span in spans { survives(span, tags, convention, policy) }) and every span: Span<L> {
     if survives(span, tags, convention, policy) { spans.has(span) }
   }
+}
+
+// Whether the repairs are exactly the places where the tags differ, from left to right.
+pub spec fn lists_changes<L: Equal + Owned>(
+  repairs: [Repair<L>],
+  before: [Tag<L>],
+  after: [Tag<L>],
+) -> Bool {
+  before.size == after.size
+    and (every each in repairs {
+      0 <= each.at < before.size
+        and each.was == before[each.at]
+        and each.now == after[each.at]
+        and each.was != each.now
+    })
+    and (every k in 1..repairs.size { repairs[k - 1].at < repairs[k].at })
+    and every at in 0..before.size {
+      before[at] == after[at] or any each in repairs { each.at == at }
+    }
 }

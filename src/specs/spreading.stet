@@ -1,5 +1,4 @@
-// What spreading should tag, list and refuse, for the claims. These definitions look at every word
-// and piece, and share nothing with the code that they judge. They're never compiled.
+// What spreading should tag, list and refuse. These definitions look at every word and piece.
 //
 // `holders` has the word of each piece that counts, in order.
 
