@@ -3,12 +3,11 @@
 
 pub module
 
-// An importer's release proves this line again for its own labels, of which the claims about labels
-// may be false, as they are of NaN. So each guard follows from a `require` or a short claim that
-// only speaks of positions, and there's no `proved require`. test/release.sh checks that.
+// An importer's release proves this line again for its own labels. src/bounds.stet says how.
 must not panic
 
 // The code that runs is directly in src/. The calls share these files.
+part src/bounds
 part src/spans
 part src/tags
 part src/conventions

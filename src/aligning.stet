@@ -16,7 +16,7 @@ internal type Alignment {
   word_division: Division,
   piece_division: Division,
   aligned: List<AlignedPiece>,
-} where aligned.all(piece => piece.at < piece_division.items.size)
+} where pieces_in_bounds(aligned, piece_division.items.size)
   claim are_counted(@aligned, owners_of(@word_division.items, @piece_division.items, :all))
 
 fn Alignment.words(self) -> [Extent] { @word_division.items }
@@ -24,12 +24,13 @@ fn Alignment.pieces(self) -> [Extent] { @piece_division.items }
 
 // Checks that the words and the pieces are in order, and finds whose piece each one is.
 internal fn align(words: [Extent], pieces: [Extent]) -> Alignment fails OutOfOrder {
+  // For importers' releases. See src/bounds.stet.
+  claim if succeeds { result.words().size == words.size }
+  claim if succeeds { result.pieces().size == pieces.size }
+
   claim succeeds == (is_division(words) and is_division(pieces))
   claim if fails first { is_first_bad_extent(first, words, pieces) }
   claim if succeeds { result.words() == words and result.pieces() == pieces }
-  claim if succeeds {
-    result.words().size == words.size and result.pieces().size == pieces.size
-  }
 
   word_division = Division(words, :source)
   piece_division = Division(pieces, :target)
@@ -56,8 +57,10 @@ internal fn align(words: [Extent], pieces: [Extent]) -> Alignment fails OutOfOrd
 
 // Returns the pieces that count, in order.
 internal fn Alignment.counted(self, mode: Mode) -> List<AlignedPiece> {
+  // For importers' releases. See src/bounds.stet.
+  claim pieces_in_bounds(result, @pieces().size)
+
   spec owners = owners_of(@words(), @pieces(), mode)
-  claim result.all(piece => piece.at < @pieces().size)
   claim every piece in result { piece.word < @words().size }
   claim are_counted(result, owners)
   claim holders_of(result) == present(owners)
@@ -112,7 +115,9 @@ fn find_owner(piece: Extent, word_division: Division) -> Size? {
 
 // Returns how many of the counted pieces belong to words before this one.
 fn count_before(word: Int, counted: [AlignedPiece]) -> Int {
+  // For importers' releases. See src/bounds.stet.
   claim 0 <= result <= counted.size
+
   claim if are_in_order(counted) {
     every k in 0..counted.size { (k < result) == (counted[k].word < word) }
   }
@@ -125,8 +130,9 @@ data Block { word: Size, low: Size, high: Size } where low < high
 
 // Returns those of the `size` words that are seen, and those that aren't.
 fn split_words(size: Size, counted: [AlignedPiece]) -> (List<Block>, List<Int>) {
+  // For importers' releases. See src/bounds.stet.
   claim result.0.all(block => block.word < size and block.high <= counted.size)
-  claim result.1.all(word => 0 <= word < size)
+  claim positions_in_bounds(result.1, size)
   claim every k in 0..result.0.size {
     every j in 0..k { result.0[j].word < result.0[k].word }
   }

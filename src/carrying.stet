@@ -47,11 +47,10 @@ pub fn carry<L: Copy + Owned>(
   target: [Extent],
   edges: Edges,
 ) -> Carried<L> fails OutOfRange | OutOfOrder | Mismatch {
-  claim if succeeds {
-    result.spans.all(span => 0 <= span.start < span.end <= target.size)
-  }
+  // For importers' releases. See src/bounds.stet.
+  claim if succeeds { spans_in_bounds(result.spans, target.size) }
+  claim if succeeds { adjustments_in_bounds(result.adjustments, spans.size) }
 
-  claim if succeeds { result.adjustments.all(each => 0 <= each.index < spans.size) }
   claim succeeds
     == (are_in_range(spans, source.size)
       and is_division(source)

@@ -23,8 +23,10 @@ Impossible<L: Shown + Owned> is Shown {
 // nothing.
 pub fn decode<L: Equal + Copy + Owned>(tags: [Tag<L>], convention: Convention) -> List<Span<L>>
     fails Impossible<L> {
+  // For importers' releases. See src/bounds.stet.
+  claim if succeeds { spans_in_bounds(result, tags.size) }
+
   claim succeeds == all_possible(tags, convention)
-  claim if succeeds { result.all(span => 0 <= span.start < span.end <= tags.size) }
   claim if succeeds { are_runs(result, tags) }
   claim if fails first {
     0 <= first.at < tags.size

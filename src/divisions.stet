@@ -27,8 +27,10 @@ data SolidItem { at: Size, start: Int, end: Int }
 // Returns the solid items. An empty one may claim any offset, as [SEP] claims 0..0.
 // The others may leave gaps, and may overlap, as the bytes of one character do.
 fn solid_items_of(extents: [Extent], side: Side) -> List<SolidItem> fails OutOfOrder {
-  claim succeeds == is_division(extents)
+  // For importers' releases. See src/bounds.stet.
   claim if succeeds { result.all(item => item.at < extents.size) }
+
+  claim succeeds == is_division(extents)
   claim if succeeds { are_solid_items(result, extents) }
   claim if fails first { first.side == side and is_first_out_of_order(first, extents) }
 

@@ -5,8 +5,11 @@ part of tagging
 // Returns the positions of the doubtful spans. The spans don't overlap, so each word and piece is
 // only searched for on behalf of one.
 fn list_doubtful<L: Owned>(spans: [Span<L>], alignment: Alignment) -> List<Int> {
-  require spans.all(span => 0 <= span.start < span.end <= alignment.words().size)
-  claim result.all(k => 0 <= k < spans.size)
+  require spans_in_bounds(spans, alignment.words().size)
+
+  // For importers' releases. See src/bounds.stet.
+  claim positions_in_bounds(result, spans.size)
+
   claim result == doubtful_of(spans, alignment.words(), alignment.pieces())
 
   var doubtful = List<Int>()

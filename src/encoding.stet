@@ -11,8 +11,10 @@ pub fn encode<L: Equal + Copy + Owned>(
   size: Size,
   convention: Convention,
 ) -> List<Tag<L>> fails OutOfRange | Loss<L> {
-  claim succeeds == (are_in_range(spans, size) and can_express(spans, convention))
+  // For importers' releases. See src/bounds.stet.
   claim if succeeds { result.size == size }
+
+  claim succeeds == (are_in_range(spans, size) and can_express(spans, convention))
   claim if succeeds { all_possible(result, convention) }
   claim if succeeds { are_runs(left_to_right(spans), result) }
   claim if fails OutOfRange(first) { is_first_out_of_range(first, spans, size) }
@@ -32,9 +34,11 @@ pub fn encode_lossy<L: Equal + Copy + Owned>(
   size: Size,
   convention: Convention,
 ) -> Encoded<L> fails OutOfRange {
+  // For importers' releases. See src/bounds.stet.
+  claim if succeeds { result.tags.size == size }
+
   claim succeeds == are_in_range(spans, size)
   claim if fails first { is_first_out_of_range(first, spans, size) }
-  claim if succeeds { result.tags.size == size }
   claim if succeeds { all_possible(result.tags, convention) }
   claim if succeeds { result.losses.is_empty() == can_express(spans, convention) }
   claim if succeeds and result.losses.is_empty() { are_runs(left_to_right(spans), result.tags) }
@@ -62,7 +66,7 @@ pub fn encode_lossy<L: Equal + Copy + Owned>(
   sorted = left_to_right(spans)
 
   // This can't fail. Without it, only the claims about labels would show that the sort kept the
-  // spans in range.
+  // spans in range, and an importer's release can't rely on those.
   check_ranges(sorted, size)
   (kept, losses) = sift(sorted, size, convention)
   tags = write_tags(kept, size, convention)
@@ -76,8 +80,10 @@ fn sift<L: Equal + Copy + Owned>(
   size: Size,
   convention: Convention,
 ) -> (List<Span<L>>, List<Loss<L>>) {
-  require spans.all(span => 0 <= span.start <= span.end <= size)
-  claim result.0.all(span => 0 <= span.start < span.end <= size)
+  require edges_in_bounds(spans, size)
+
+  // For importers' releases. See src/bounds.stet.
+  claim spans_in_bounds(result.0, size)
 
   spec is_sorted = every k in 0..spans.size {
     every j in 0..k { spans[j].start <= spans[k].start }

@@ -37,18 +37,17 @@ pub fn gather<L: Equal + Copy + Owned>(
   mode: Mode,
   policy: Policy,
 ) -> Gathered<L> fails WrongCount | OutOfOrder {
+  // For importers' releases. See src/bounds.stet.
+  claim if succeeds { spans_in_bounds(result.spans, words.size) }
+  claim if succeeds { repairs_in_bounds(result.repairs, words.size) }
+  claim if succeeds { positions_in_bounds(result.disputed, words.size) }
+  claim if succeeds { positions_in_bounds(result.unseen, words.size) }
+  claim if succeeds { positions_in_bounds(result.doubtful, result.spans.size) }
+
   spec owners = owners_of(words, pieces, mode)
   spec seen_words = seen_of(words.size, present(owners))
   spec word_tags = seen_words.map(word => elected(votes_for(word, tags, owners)))
 
-  claim if succeeds {
-    result.spans.all(span => 0 <= span.start < span.end <= words.size)
-  }
-
-  claim if succeeds { result.repairs.all(change => 0 <= change.at < words.size) }
-  claim if succeeds { result.disputed.all(word => 0 <= word < words.size) }
-  claim if succeeds { result.unseen.all(word => 0 <= word < words.size) }
-  claim if succeeds { result.doubtful.all(k => 0 <= k < result.spans.size) }
   claim succeeds == (tags.size == pieces.size and is_division(words) and is_division(pieces))
   claim if succeeds {
     repair(word_tags, convention, policy) returns _

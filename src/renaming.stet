@@ -10,10 +10,12 @@ pub fn rename<L: Equal + Copy + Owned>(
   convention: Convention,
   pairs: [(L, L)],
 ) -> List<Tag<L>> fails Impossible<L> | Loss<L> {
+  // For importers' releases. See src/bounds.stet.
+  claim if succeeds { result.size == tags.size }
+
   spec stays_apart = convention != :io
     or every at in 0..tags.size { not labels_collide(tags, at, pairs) }
 
-  claim if succeeds { result.size == tags.size }
   claim succeeds == (all_possible(tags, convention) and stays_apart)
   claim if succeeds {
     have_new_labels(result, tags, pairs) and all_possible(result, convention)
@@ -67,6 +69,7 @@ pub fn rename_by_table<L: Key + Copy + Owned>(
   convention: Convention,
   names: LabelTable<L>,
 ) -> List<Tag<L>> fails Impossible<L> | Loss<L> {
+  // For importers' releases. See src/bounds.stet.
   claim if succeeds { result.size == tags.size }
 
   runs = decode(tags, convention)
@@ -81,7 +84,9 @@ fn write_renamed<L: Equal + Copy + Owned>(
   size: Size,
   convention: Convention,
 ) -> List<Tag<L>> fails Loss<L> {
-  require spans.all(span => 0 <= span.start < span.end <= size)
+  require spans_in_bounds(spans, size)
+
+  // For importers' releases. See src/bounds.stet.
   claim if succeeds { result.size == size }
 
   if spans.first_where(span => not is_label(span.label)) is some(span) {

@@ -27,9 +27,11 @@ pub fn repair<L: Equal + Copy + Owned>(
   convention: Convention,
   policy: Policy,
 ) -> Repaired<L> {
+  // For importers' releases. See src/bounds.stet.
   claim result.tags.size == tags.size
-  claim result.spans.all(span => 0 <= span.start < span.end <= tags.size)
-  claim result.repairs.all(change => 0 <= change.at < tags.size)
+  claim spans_in_bounds(result.spans, tags.size)
+  claim repairs_in_bounds(result.repairs, tags.size)
+
   claim all_possible(result.tags, convention) and are_runs(result.spans, result.tags)
   claim are_survivors(result.spans, tags, convention, policy)
   claim lists_changes(result.repairs, tags, result.tags)
@@ -58,8 +60,11 @@ fn complete_runs<L: Equal + Copy + Owned>(
   tags: [Tag<L>],
   convention: Convention,
 ) -> List<Span<L>> {
-  require runs.all(span => 0 <= span.start < span.end <= tags.size)
-  claim result.all(span => 0 <= span.start < span.end <= tags.size)
+  require spans_in_bounds(runs, tags.size)
+
+  // For importers' releases. See src/bounds.stet.
+  claim spans_in_bounds(result, tags.size)
+
   claim if are_runs(runs, tags) {
     is_layout(result, tags.size)
       and are_settled(result, tags, convention, :drop)
@@ -78,8 +83,11 @@ fn joined_runs<L: Equal + Copy + Owned>(
   tags: [Tag<L>],
   convention: Convention,
 ) -> List<Span<L>> {
-  require runs.all(span => 0 <= span.start < span.end <= tags.size)
-  claim result.all(span => 0 <= span.start < span.end <= tags.size)
+  require spans_in_bounds(runs, tags.size)
+
+  // For importers' releases. See src/bounds.stet.
+  claim spans_in_bounds(result, tags.size)
+
   claim if are_runs(runs, tags) {
     is_layout(result, tags.size)
       and are_settled(result, tags, convention, :join)
@@ -127,7 +135,10 @@ fn is_only_relabeled<L: Equal + Owned>(
 
 fn differences<L: Equal + Copy + Owned>(before: [Tag<L>], after: [Tag<L>]) -> List<Repair<L>> {
   require before.size == after.size
-  claim result.all(change => 0 <= change.at < before.size)
+
+  // For importers' releases. See src/bounds.stet.
+  claim repairs_in_bounds(result, before.size)
+
   claim lists_changes(result, before, after)
 
   var repairs = List<Repair<L>>()

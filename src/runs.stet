@@ -6,7 +6,9 @@ part of tagging
 // Returns a span for each run of tags that continue one another, whether or not they're possible.
 // A tag with a bad label is in no run.
 fn read_runs<L: Equal + Copy + Owned>(tags: [Tag<L>]) -> List<Span<L>> {
-  claim result.all(span => 0 <= span.start < span.end <= tags.size)
+  // For importers' releases. See src/bounds.stet.
+  claim spans_in_bounds(result, tags.size)
+
   claim are_runs(result, tags)
 
   var runs = List<Span<L>>(), start = 0
@@ -35,8 +37,11 @@ fn write_tags<L: Equal + Copy + Owned>(
   size: Size,
   convention: Convention,
 ) -> List<Tag<L>> {
-  require spans.all(span => 0 <= span.start < span.end <= size)
+  require spans_in_bounds(spans, size)
+
+  // For importers' releases. See src/bounds.stet.
   claim result.size == size
+
   claim if is_layout(spans, size) {
     all_possible(result, convention) and labels_items(spans, result)
   }

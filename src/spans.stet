@@ -24,7 +24,9 @@ OutOfRange is Shown {
 }
 
 fn check_ranges<L: Owned>(spans: [Span<L>], size: Int) fails OutOfRange {
-  claim if succeeds { spans.all(span => 0 <= span.start <= span.end <= size) }
+  // For importers' releases. See src/bounds.stet.
+  claim if succeeds { edges_in_bounds(spans, size) }
+
   claim succeeds == are_in_range(spans, size)
   claim if fails first { is_first_out_of_range(first, spans, size) }
 

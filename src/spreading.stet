@@ -27,6 +27,11 @@ pub fn spread<L: Equal + Copy + Owned>(
   convention: Convention,
   mode: Mode,
 ) -> Spread<L> fails OutOfRange | OutOfOrder | Loss<L> {
+  // For importers' releases. See src/bounds.stet.
+  claim if succeeds { result.tags.size == pieces.size }
+  claim if succeeds { trims_in_bounds(result.trims, spans.size) }
+  claim if succeeds { positions_in_bounds(result.unseen, words.size) }
+
   spec owners = owners_of(words, pieces, mode)
   spec holders = present(owners)
   spec is_good_input =
@@ -34,9 +39,6 @@ pub fn spread<L: Equal + Copy + Owned>(
 
   claim succeeds
     == (is_good_input and can_express(spans, convention) and none_merge(spans, holders, convention))
-  claim if succeeds { result.tags.size == pieces.size }
-  claim if succeeds { result.trims.all(each => 0 <= each.index < spans.size) }
-  claim if succeeds { result.unseen.all(word => 0 <= word < words.size) }
   claim if succeeds {
     every at in 0..pieces.size { (result.tags[at] is none) == (owners[at] is none) }
   }
@@ -77,7 +79,9 @@ pub fn spread<L: Equal + Copy + Owned>(
 
 // Returns the span over the counted pieces of this span's words, or none if they have none.
 fn over_counted<L: Equal + Copy + Owned>(span: Span<L>, counted: [AlignedPiece]) -> Span<L>? {
+  // For importers' releases. See src/bounds.stet.
   claim if result is some(moved) { 0 <= moved.start < moved.end <= counted.size }
+
   claim if are_in_order(counted) {
     (result is not none) == any_seen(span.start, span.end, holders_of(counted))
       and if result is some(moved) { is_moved(moved, span, counted) }
@@ -94,11 +98,10 @@ fn place<L: Equal + Copy + Owned>(
   counted: [AlignedPiece],
   convention: Convention,
 ) -> List<Span<L>> fails Loss<L> {
-  spec is_ordered = are_in_order(counted) and follow_in_turn(spans)
+  // For importers' releases. See src/bounds.stet.
+  claim if succeeds { spans_in_bounds(result, counted.size) }
 
-  claim if succeeds {
-    result.all(span => 0 <= span.start < span.end <= counted.size)
-  }
+  spec is_ordered = are_in_order(counted) and follow_in_turn(spans)
 
   claim if is_ordered {
     succeeds == none_merge(spans, holders_of(counted), convention)
@@ -148,8 +151,11 @@ fn place<L: Equal + Copy + Owned>(
 
 // Puts the counted pieces' tags in their places among all `size` pieces.
 fn mask<L: Copy + Owned>(tags: [Tag<L>], counted: [AlignedPiece], size: Size) -> List<Tag<L>?> {
-  require tags.size == counted.size, counted.all(piece => piece.at < size)
+  require tags.size == counted.size, pieces_in_bounds(counted, size)
+
+  // For importers' releases. See src/bounds.stet.
   claim result.size == size
+
   claim if are_in_order(counted) {
     identical(present(result), tags)
       and every k in 0..counted.size { identical(result[counted[k].at], some(tags[k])) }
@@ -166,7 +172,9 @@ fn mask<L: Copy + Owned>(tags: [Tag<L>], counted: [AlignedPiece], size: Size) ->
 }
 
 fn list_trims<L: Equal + Copy + Owned>(spans: [Span<L>], counted: [AlignedPiece]) -> List<Trim<L>> {
-  claim result.all(each => 0 <= each.index < spans.size)
+  // For importers' releases. See src/bounds.stet.
+  claim trims_in_bounds(result, spans.size)
+
   claim if are_in_order(counted) { lists_trims(result, spans, holders_of(counted)) }
 
   var trims = List<Trim<L>>()
