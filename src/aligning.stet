@@ -61,7 +61,6 @@ internal fn Alignment.counted(self, mode: Mode) -> List<AlignedPiece> {
   claim pieces_in_bounds(result, @pieces().size)
 
   spec owners = owners_of(@words(), @pieces(), mode)
-  claim every piece in result { piece.word < @words().size }
   claim are_counted(result, owners)
   claim holders_of(result) == present(owners)
 

@@ -69,10 +69,7 @@ pub fn carry<L: Copy + Owned>(
   // Bad input is reported before any mismatch: the spans first, then the source, then the target.
   claim if fails OutOfRange(first) { is_first_out_of_range(first, spans, source.size) }
   claim if fails OutOfOrder(first) {
-    are_in_range(spans, source.size) and match first.side {
-      :source => is_first_out_of_order(first, source)
-      :target => is_division(source) and is_first_out_of_order(first, target)
-    }
+    are_in_range(spans, source.size) and is_first_bad_extent(first, source, target)
   }
 
   claim if fails Mismatch(first) {

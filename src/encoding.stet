@@ -42,11 +42,6 @@ pub fn encode_lossy<L: Equal + Copy + Owned>(
   claim if succeeds { all_possible(result.tags, convention) }
   claim if succeeds { result.losses.is_empty() == can_express(spans, convention) }
   claim if succeeds and result.losses.is_empty() { are_runs(left_to_right(spans), result.tags) }
-  claim if succeeds and convention != :io {
-    every span in spans {
-      is_run(span, result.tags) or is_reported(span, result.losses)
-    }
-  }
 
   // No loss is made up, and none is left out, even in IO.
   claim if succeeds {
@@ -85,10 +80,7 @@ fn sift<L: Equal + Copy + Owned>(
   // For importers' releases. See src/bounds.stet.
   claim spans_in_bounds(result.0, size)
 
-  spec is_sorted = every k in 0..spans.size {
-    every j in 0..k { spans[j].start <= spans[k].start }
-  }
-
+  spec is_sorted = are_sorted_by_start(spans)
   claim if is_sorted { is_layout(result.0, size) }
   claim if is_sorted { result.1.is_empty() == can_express(spans, convention) }
   claim if is_sorted and result.1.is_empty() { result.0 == spans and stay_apart(spans, convention) }

@@ -40,10 +40,7 @@ fn check_ranges<L: Owned>(spans: [Span<L>], size: Int) fails OutOfRange {
 // Sorts the spans by their starts, the longer first, and then in the order given.
 internal fn left_to_right<L: Copy + Owned>(spans: [Span<L>]) -> List<Span<L>> {
   claim is_permutation(result, spans)
-  claim every k in 0..result.size {
-    every j in 0..k { result[j].start <= result[k].start }
-  }
-
+  claim are_sorted_by_start(result)
   claim result.sorted((a, b) => goes_first(a, b))
   claim keeps_ties(result, spans, (a, b) => goes_first(a, b))
 

@@ -102,11 +102,7 @@ internal proof fn each_turn_counts_once<L: Equal + Owned>(
   size: Int,
   convention: Convention,
 ) {
-  require are_in_range(turns, size)
-  require every k in 0..turns.size {
-    every j in 0..k { turns[j].start <= turns[k].start }
-  }
-
+  require are_in_range(turns, size), are_sorted_by_start(turns)
   claim is_layout(tagged_of(turns), size) and every span in tagged_of(turns) { turns.has(span) }
   claim distinct_starts(tagged_of(turns), convention).size + losses_of(turns, convention).size
     == turns.size

@@ -27,10 +27,10 @@ pub spec fn is_first_out_of_order(named: OutOfOrder, items: [Extent]) -> Bool {
     and not is_division(items[..named.at + 1])
 }
 
-// Whether this names the first extent that's out of order in the words, or else in the pieces.
-pub spec fn is_first_bad_extent(named: OutOfOrder, words: [Extent], pieces: [Extent]) -> Bool {
+// Whether this names the first extent that's out of order in the source, or else in the target.
+pub spec fn is_first_bad_extent(named: OutOfOrder, source: [Extent], target: [Extent]) -> Bool {
   match named.side {
-    :source => is_first_out_of_order(named, words)
-    :target => is_division(words) and is_first_out_of_order(named, pieces)
+    :source => is_first_out_of_order(named, source)
+    :target => is_division(source) and is_first_out_of_order(named, target)
   }
 }

@@ -29,6 +29,12 @@ pub spec fn is_covered<L: Owned>(at: Int, spans: [Span<L>]) -> Bool {
   any span in spans { span.start <= at < span.end }
 }
 
+spec fn are_sorted_by_start<L: Owned>(spans: [Span<L>]) -> Bool {
+  every k in 0..spans.size {
+    every j in 0..k { spans[j].start <= spans[k].start }
+  }
+}
+
 // Whether `a` has its turn before `b`, wherever they stand in the caller's list.
 pub spec fn goes_first<L: Owned>(a: Span<L>, b: Span<L>) -> Bool {
   if a.start == b.start { a.end - a.start > b.end - b.start } else { a.start < b.start }
