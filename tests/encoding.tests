@@ -1,5 +1,5 @@
 import tagging { Convention, Encoded, Loss, OutOfRange, Span, decode, encode, encode_lossy }
-import ./helpers { Kind, all_layouts, has_twins, model_tags, span, tags }
+import ./helpers { Kind, all_layouts, all_lists, has_twins, model_tags, span, tags }
 
 test "each convention tags the same three spans" {
   spans = [span(0, 2, "PER"), span(2, 3, "PER"), span(3, 4, "LOC")]
@@ -160,7 +160,6 @@ fn expect_as_modeled(spans: [Span<Kind>], size: Size, convention: Convention) {
 
 // Every list of `count` spans over `size` items, including empty, repeated and overlapping ones.
 fn all_span_lists(count: Int, size: Int) -> List<List<Span<Kind>>> {
-  if count == 0 { return [[]] }
   var choices = List<Span<Kind>>()
   for start in 0..=size {
     for end in start..=size {
@@ -168,7 +167,7 @@ fn all_span_lists(count: Int, size: Int) -> List<List<Span<Kind>>> {
     }
   }
 
-  all_span_lists(count - 1, size).flat_map(before => choices.map(last => before + [last]))
+  all_lists(choices, count)
 }
 
 test "every short list of spans has the tags and the losses that a plain writer gives it" {

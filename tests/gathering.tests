@@ -1,12 +1,6 @@
 import tagging { Extent, Gathered, Mode, OutOfOrder, Policy, Tag, WrongCount, gather }
-import ./helpers { extents, span, tags }
-
-// "Ada Lovelace met Babbage"
-const words: List<Extent> = extents([(0, 3), (4, 12), (13, 16), (17, 24)])
-
-// [CLS] Ada _Love lace _met _Bab ba ge [SEP]
-const pieces: List<Extent> =
-  extents([(0, 0), (0, 3), (3, 8), (8, 12), (12, 16), (16, 20), (20, 22), (22, 24), (0, 0)])
+import ./helpers { extents, row, span, tags }
+import ./samples { outer, pieces, three, words }
 
 const predicted = "B-LOC B-PER I-PER I-LOC O B-ORG I-PER I-PER I-PER"
 
@@ -42,10 +36,6 @@ test "an edge that's marked inside a word disputes it, and doesn't split it" {
     unseen: [],
   }
 }
-
-// Word 1 is unseen.
-const three: List<Extent> = extents([(0, 1), (2, 3), (4, 5)])
-const outer: List<Extent> = extents([(0, 1), (4, 5)])
 
 test "a span runs across an unseen word, unless the tags part it there" {
   expect gather(tags("B-X I-X"), three, outer, :bio, :first, :keep)
@@ -87,7 +77,7 @@ test "a word that its piece only partly covers is gathered, and isn't listed" {
 
 // Gathers one word from these pieces.
 fn gather_word<L: Equal + Copy + Owned>(votes: [Tag<L>], policy: Policy) -> Gathered<L> {
-  letters = List.filled_by(votes.size, at => Extent { start: at, end: at + 1 })
+  letters = row(votes.size)
   gather(votes, [Extent { start: 0, end: votes.size }], letters, :bioes, :all, policy)
 }
 

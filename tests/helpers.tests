@@ -12,18 +12,28 @@ pub fn extents(pairs: [(Int, Int)]) -> List<Extent> {
   pairs.map(((start, end)) => Extent { start, end })
 }
 
+// A row of `count` items with no gaps, each `width` units wide.
+pub fn row(count: Int, width: Int = 1) -> List<Extent> {
+  List.filled_by(count, at => Extent { start: at * width, end: (at + 1) * width })
+}
+
 // With only two labels, neighbors often share one.
 pub type Kind = person | place
 
+pub fn label_of(tag: Tag<Kind>) -> Kind? {
+  if tag is :marked(_, label) { label } else { none }
+}
+
+// Every list of `size` items, each of which is one of the choices.
+pub fn all_lists<T: Copy + Owned>(choices: [T], size: Int) -> List<List<T>> {
+  if size == 0 { return [[]] }
+  all_lists(choices, size - 1).flat_map(before => choices.map(last => before + [last]))
+}
+
 // Every sequence of `size` tags.
 pub fn all_sequences(size: Int) -> List<List<Tag<Kind>>> {
-  if size == 0 { return [[]] }
-  var choices: List<Tag<Kind>> = [:outside]
-  for mark in Mark.all {
-    for kind in Kind.all { choices.push(:marked(mark, kind)) }
-  }
-
-  all_sequences(size - 1).flat_map(before => choices.map(tag => before + [tag]))
+  marked = Mark.all.flat_map(mark => Kind.all.map(kind => Tag<Kind>.marked(mark, kind)))
+  all_lists([Tag<Kind>.outside] + marked, size)
 }
 
 // Every way to lay spans over `size` items without overlaps, each in order.
@@ -43,12 +53,7 @@ pub fn all_layouts(size: Int) -> List<List<Span<Kind>>> {
 // items.
 pub fn all_divisions() -> List<List<Extent>> {
   choices = extents([(0, 0), (2, 2), (0, 1), (0, 2), (0, 3), (1, 2), (1, 3), (2, 3)])
-  var divisions: List<List<Extent>> = [[]], longest: List<List<Extent>> = [[]]
-  for _ in 0..3 {
-    longest = longest.flat_map(before => choices.map(extent => before + [extent]))
-    divisions.extend(longest)
-  }
-
+  divisions = [0, 1, 2, 3].flat_map(size => all_lists(choices, size))
   divisions.filter(division => {
     solid = division.filter(extent => extent.start < extent.end)
     solid.map(extent => extent.start).is_sorted() and solid.map(extent => extent.end).is_sorted()

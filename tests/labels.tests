@@ -3,6 +3,7 @@ import tagging {
   Convention, Extent, Impossible, Loss, Mark, Policy, Span, Tag, decode, encode, encode_lossy,
   gather, rename, repair, spread,
 }
+import ./helpers { row }
 
 const nan = 0.0 / 0.0
 
@@ -105,8 +106,8 @@ test "a bad label is gathered as outside is, but disputes its word" (drawn: List
   })
 
   // Each word has three pieces.
-  pieces = List.filled_by(tags.size, at => Extent { start: at, end: at + 1 })
-  words = List.filled_by(tags.size.ceil_div(3), at => Extent { start: 3 * at, end: 3 * at + 3 })
+  pieces = row(tags.size)
+  words = row(tags.size.ceil_div(3), width: 3)
   blanked = tags.map(tag => if tag == tag { tag } else { Tag<F64>.outside })
   spoiled =
     pieces.filter(piece => tags[piece.start] != blanked[piece.start]).map(piece => piece.start / 3)

@@ -1,5 +1,5 @@
 import tagging { Convention, Impossible, LabelTable, Loss, Span, decode, rename, rename_by_table }
-import ./helpers { Kind, all_layouts, all_sequences, has_twins, model_tags, span, tags }
+import ./helpers { Kind, all_layouts, all_lists, all_sequences, has_twins, model_tags, span, tags }
 
 fn renamed(line: Str, convention: Convention, pairs: [(Str, Str)]) -> Text {
   owned: List<(Text, Text)> = pairs.map(((from, to)) => (from, to))
@@ -56,9 +56,7 @@ test "IO names the leftmost two spans that it would merge, unless a tag is impos
 
 // Every table of `size` pairs.
 fn all_tables(size: Int) -> List<List<(Kind, Kind)>> {
-  if size == 0 { return [[]] }
-  choices = Kind.all.flat_map(from => Kind.all.map(to => (from, to)))
-  all_tables(size - 1).flat_map(before => choices.map(pair => before + [pair]))
+  all_lists(Kind.all.flat_map(from => Kind.all.map(to => (from, to))), size)
 }
 
 test "renamed tags are those of the same spans with their new labels" {

@@ -1,5 +1,5 @@
 import tagging { Convention, Policy, Span, Tag, decode, repair }
-import ./helpers { Kind, all_sequences, model_tags, span, tags }
+import ./helpers { Kind, all_sequences, label_of, model_tags, span, tags }
 
 fn repaired(line: Str, convention: Convention, policy: Policy) -> Text {
   repair(tags(line), convention, policy).tags.map(tag => "{tag}").join(" ")
@@ -78,10 +78,6 @@ test "any sequence becomes a possible one, by just the repairs that are listed" 
 fn is_possible(sequence: [Tag<Kind>], convention: Convention) -> Bool {
   _ = decode(sequence, convention) catch _ { return false }
   true
-}
-
-fn label_of(tag: Tag<Kind>) -> Kind? {
-  if tag is :marked(_, label) { label } else { none }
 }
 
 test "no policy invents a span, only join relabels an item, and only drop puts one outside" {

@@ -2,6 +2,7 @@
 import tagging {
   Edges, Extent, Policy, Span, Tag, carry, decode, encode, encode_lossy, gather, repair, spread,
 }
+import ./helpers { row }
 
 const size = 200_000
 
@@ -27,8 +28,8 @@ test "many long, nested spans are reported and carried" {
   spans = List.filled_by(size, at => Span { start: at, end: size, label: 7 })
   expect encode_lossy(spans, size, :bio).losses.size == size - 1
 
-  units = List.filled_by(size, at => Extent { start: at, end: at + 1 })
-  pairs = List.filled_by(size / 2, at => Extent { start: 2 * at, end: 2 * at + 2 })
+  units = row(size)
+  pairs = row(size / 2, width: 2)
   expect carry(spans, units, pairs, :expand).adjustments.size == size / 2
 }
 
@@ -47,7 +48,7 @@ test "many neighbors that merge are each reported" {
 
 test "a word with many pieces is spread and gathered" {
   word = [Extent { start: 0, end: size }]
-  pieces = List.filled_by(size, at => Extent { start: at, end: at + 1 })
+  pieces = row(size)
   spans = [Span { start: 0, end: 1, label: 7 }]
   expect spread(spans, word, pieces, :io, :all).tags
     == List.filled(size, some(Tag<Int>.marked(:inside, 7)))
@@ -58,15 +59,15 @@ test "a word with many pieces is spread and gathered" {
 }
 
 test "many spans are dropped from the words that one piece covers" {
-  words = List.filled_by(size, at => Extent { start: at, end: at + 1 })
+  words = row(size)
   spans = List.filled_by(size, at => Span { start: at, end: at + 1, label: 7 })
   expect spread(spans.reversed(), words, [Extent { start: 0, end: size }], :bio, :all).trims.size
     == size - 1
 }
 
 test "many spans are doubtful, and a long one isn't" {
-  words = List.filled_by(size, at => Extent { start: at, end: at + 1 })
-  pieces = List.filled_by(size / 2, at => Extent { start: 2 * at, end: 2 * at + 2 })
+  words = row(size)
+  pieces = row(size / 2, width: 2)
   begun = List.filled(size / 2, Tag<Int>.marked(:begin, 7))
   expect gather(begun, words, pieces, :bio, :first, :keep).doubtful
     == List.filled_by(size / 2, k => k)

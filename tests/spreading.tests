@@ -1,14 +1,8 @@
 import tagging {
   Convention, Extent, Loss, Mode, OutOfOrder, OutOfRange, Span, Spread, Trim, spread,
 }
-import ./helpers { extents, span }
-
-// "Ada Lovelace met Babbage"
-const words: List<Extent> = extents([(0, 3), (4, 12), (13, 16), (17, 24)])
-
-// [CLS] Ada _Love lace _met _Bab ba ge [SEP]
-const pieces: List<Extent> =
-  extents([(0, 0), (0, 3), (3, 8), (8, 12), (12, 16), (16, 20), (20, 22), (22, 24), (0, 0)])
+import ./helpers { extents, row, span }
+import ./samples { outer, pieces, three, words }
 
 // A dash stands for a masked piece.
 fn line(outcome: Spread<Text>) -> Text {
@@ -34,10 +28,6 @@ test "a text that was cut short has its spans trimmed or dropped, and listed in 
   expect outcome.unseen == [1, 2, 3]
 }
 
-// Word 1 is unseen.
-const three: List<Extent> = extents([(0, 1), (2, 3), (4, 5)])
-const outer: List<Extent> = extents([(0, 1), (4, 5)])
-
 test "a span runs across an unseen word, and isn't listed" {
   outcome = spread([span(0, 3, "X")], three, outer, :bio, :first)
   expect line(outcome) == "B-X I-X"
@@ -53,7 +43,7 @@ test "spans that only an unseen word parts are neighbors, which IO refuses" {
 }
 
 test "the leftmost spans that would merge are named as given, even around one that's dropped" {
-  letters = List.filled_by(9, at => Extent { start: at, end: at + 1 })
+  letters = row(9)
   spans = [span(8, 9, "X"), span(5, 7, "X"), span(3, 4, "X"), span(0, 2, "X")]
   expect spread(spans, letters, [letters[0], letters[6], letters[8]], :io, :all) fails Loss(loss)
     and loss == Loss { span: spans[1], cause: :merges_with(spans[3]) }

@@ -1,5 +1,5 @@
 import tagging { Extent, Gathered, Mode, Span, carry, gather, repair }
-import ./helpers { extents, span, tags }
+import ./helpers { extents, row, span, tags }
 
 fn gathered(line: Str, words: [Extent], pieces: [Extent]) -> Gathered<Text> {
   gather(tags(line), words, pieces, :bio, each(Mode.first, :all), :keep)
@@ -10,7 +10,7 @@ fn expect_doubts(outcome: Gathered<Text>, spans: [Span<Text>], doubtful: [Int]) 
   expect outcome.doubtful == doubtful
 }
 
-const characters: List<Extent> = extents([(0, 1), (1, 2), (2, 3), (3, 4), (4, 5)])
+const characters: List<Extent> = row(5)
 const couples: List<Extent> = extents([(0, 2), (2, 4), (4, 5)])
 
 test "a span that's cut short of its last piece is doubtful" {

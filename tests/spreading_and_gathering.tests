@@ -4,7 +4,7 @@ import tagging {
   Convention, Extent, Gathered, Loss, Mark, Mode, Policy, Repair, Span, Spread, Tag, Trim, decode,
   encode, encode_lossy, gather, repair, spread,
 }
-import ./helpers { Kind, all_divisions, all_layouts, all_sequences, model_tags, units }
+import ./helpers { Kind, all_divisions, all_layouts, all_sequences, label_of, model_tags, units }
 
 // Some words, the pieces that they were cut into, and which of those count.
 data Cut { words: List<Extent>, pieces: List<Extent>, mode: Mode }
@@ -59,10 +59,6 @@ fn model_spread(spans: [Span<Kind>], cut: Cut, convention: Convention) -> Spread
     trims: trims.filter(trim => trim.kept != spans[trim.index]),
     unseen: positions(cut.words.size).filter(word => not owners.has(word)),
   }
-}
-
-fn label_of(tag: Tag<Kind>) -> Kind? {
-  if tag is :marked(_, label) { label } else { none }
 }
 
 fn marks_start(tag: Tag<Kind>) -> Bool { tag is :marked(:begin | :single, _) }
