@@ -219,7 +219,7 @@ Text and panics:
 ## What's only tested
 - Which letter stands for which mark, the wording of messages, and what `span.of` returns.
 - That a program can be released whatever its labels, even if it says `must not panic`. test/release.sh releases programs that make every call with twelve types of label.
-- Speed, on inputs of 200,000 items that would stall a call that took quadratic time, by test/million.stet, which spreads and gathers a million pieces, by test/million_tags.stet, which renames a million tags, and by test/million_pairs.stet, which does that with a table of a million pairs.
+- Speed, on inputs of 200,000 items that would stall a call that took quadratic time, by test/time_spread_and_gather.stet, which spreads and gathers a million pieces, by test/time_rename.stet, which renames a million tags, and by test/time_rename_by_table.stet, which does that with a table of a million pairs.
 
 The tests also compare `decode`, `encode`, `encode_lossy`, `repair`, `rename` and `carry` with plain models on every small input, under each convention and policy, and `spread` and `gather` on small and drawn inputs.
 

@@ -1,8 +1,8 @@
 // Renames a million tags by a table of fifty pairs, which should take a few seconds at most.
 import tagging { Convention, Span, Tag }
+import ./timing { timed }
 
 const tag_count = 1_000_000
-const time_limit = 5s
 
 fn label(number: Int) -> Text {
   "a long label that differs only in its number, {number.zero_pad(2)}"
@@ -22,12 +22,10 @@ fn main() {
   pairs = List.filled_by(50, number => (label(number), label(99 - number)))
   for convention in Convention.all {
     tags = alternating(49, 99, convention)
-    began = Clock.monotonic()
-    renamed = tagging.rename(tags, convention, pairs)
-    took = Clock.monotonic() - began
+    renamed = timed("Renaming {tags.size} tags in {convention.name}", () => {
+      tagging.rename(tags, convention, pairs)
+    })
 
-    Console.print("In {convention.name}, {tags.size} tags were renamed in {took}.")
     if renamed != alternating(50, 99, convention) { panic("the tags are wrong") }
-    if took > time_limit { panic("that's over {time_limit}") }
   }
 }

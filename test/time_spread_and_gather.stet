@@ -1,8 +1,8 @@
 // Spreads and gathers a million pieces of ordinary text, which should take a few seconds at most.
 import tagging { Extent, Mode, Span }
+import ./timing { timed }
 
 const piece_count = 1_000_000
-const time_limit = 5s
 
 fn main() {
   // A word has one to three pieces, and the first has the space before it. Every other word is a
@@ -23,15 +23,13 @@ fn main() {
   }
 
   for mode in [Mode.first, :all] {
-    began = Clock.monotonic()
-    spread = tagging.spread(spans.reversed(), words, pieces, :bioes, mode)
-    tags = spread.tags.map(tag => tag else :outside)
-    gathered = tagging.gather(tags, words, pieces, :bioes, mode, :keep)
-    took = Clock.monotonic() - began
+    gathered = timed("Spreading and gathering {pieces.size} pieces under {mode.name}", () => {
+      spread = tagging.spread(spans.reversed(), words, pieces, :bioes, mode)
+      tags = spread.tags.map(tag => tag else :outside)
+      tagging.gather(tags, words, pieces, :bioes, mode, :keep)
+    })
 
-    Console.print("Under {mode.name}, {pieces.size} pieces went there and back in {took}.")
     if gathered.spans != spans { panic("the spans didn't come back") }
     if not gathered.doubtful.is_empty() { panic("a span is doubtful") }
-    if took > time_limit { panic("that's over {time_limit}") }
   }
 }

@@ -1,8 +1,8 @@
 // Renames a million tags by a table of a million pairs, which should take a few seconds at most.
 import tagging { Convention, LabelTable, Span, Tag }
+import ./timing { timed }
 
 const count = 1_000_000
-const time_limit = 5s
 
 // A span of `length` items starts every `step` items, and its label is the prefix and its start.
 fn tags_of(prefix: Str, length: Int, step: Int, convention: Convention) -> List<Tag<Text>> {
@@ -19,13 +19,11 @@ fn expect_renamed(
   pairs: [(Text, Text)],
   expected: [Tag<Text>],
 ) {
-  began = Clock.monotonic()
-  renamed = tagging.rename_by_table(tags, convention, LabelTable(pairs))
-  took = Clock.monotonic() - began
+  renamed = timed("Making a table and renaming {tags.size} tags in {convention.name}", () => {
+    tagging.rename_by_table(tags, convention, LabelTable(pairs))
+  })
 
-  Console.print("In {convention.name}, {tags.size} tags were renamed in {took}.")
   if renamed != expected { panic("the tags are wrong") }
-  if took > time_limit { panic("that's over {time_limit}") }
 }
 
 fn main() {
