@@ -5,6 +5,8 @@ import ./tagging {
   spread,
 }
 
+// The laws of encoding.
+
 // Spans that are in order and don't overlap come back exactly. Only IO asks anything more of them.
 pub proof fn spans_come_back(spans: [Span<Text>], size: Size, convention: Convention) {
   require is_layout(spans, size)
@@ -199,8 +201,8 @@ pub proof fn unlisted_spans_go_back(
 // The harms of spreading and gathering.
 
 // Spans that are spread come back in order, as they were or just as listed, with nothing repaired
-// or disputed. `tags` may have anything on the masked pieces. By its own first claim, `gather`
-// accepts any words and pieces that `spread` did.
+// or disputed. `tags` may have anything on the masked pieces. By its own claim of when it
+// succeeds, `gather` accepts any words and pieces that `spread` did.
 pub proof fn spread_spans_come_back(
   spans: [Span<Text>],
   tags: [Tag<Text>],
@@ -358,6 +360,8 @@ pub proof fn empty_table_changes_nothing(tags: [Tag<Text>], convention: Conventi
   claim rename(tags, convention, []) returns renamed and renamed == tags
 }
 
+// The laws of reading text.
+
 // Every tag comes back from its text, in each of the three spellings, unless its label has a line
 // end.
 pub proof fn tags_read_back(tag: Tag<Text>, letters: Letters) {
@@ -384,6 +388,8 @@ pub proof fn no_line_end_gets_through(text: Str, refusal: NotATag) {
 spec fn is_one_line(text: Str) -> Bool {
   every byte in text.bytes { byte != '\r' and byte != '\n' }
 }
+
+// The types of label that the proofs cover.
 
 // A generic function's claims are proved for each label type that it's given here.
 pub type Kind = person | place | other

@@ -1,5 +1,6 @@
 // Converts between a tag on every item and labeled spans, repairs impossible sequences of tags,
-// renames their labels, and carries spans across to a different division of the same material.
+// renames their labels, and carries spans across to a different division of the same material. For
+// a model that reads pieces of words, it spreads spans over those, and gathers its tags back.
 
 pub module
 

@@ -112,7 +112,7 @@ fn find_owner(piece: Extent, word_division: Division) -> Size? {
   owner
 }
 
-// Returns how many of the counted pieces belong to words before this one.
+// Returns how many of these pieces belong to words before this one.
 fn count_before(word: Int, counted: [AlignedPiece]) -> Int {
   // For importers' releases. See src/bounds.stet.
   claim 0 <= result <= counted.size

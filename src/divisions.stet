@@ -24,8 +24,8 @@ OutOfOrder is Shown {
 // An item is solid if it has some material. `at` is its position among all the items.
 data SolidItem { at: Size, start: Int, end: Int }
 
-// Returns the solid items. An empty one may claim any offset, as [SEP] claims 0..0.
-// The others may leave gaps, and may overlap, as the bytes of one character do.
+// Returns the solid items. They may leave gaps, and may overlap, as the bytes of one character do.
+// An empty item may claim any offset, as [SEP] claims 0..0.
 fn solid_items_of(extents: [Extent], side: Side) -> List<SolidItem> fails OutOfOrder {
   // For importers' releases. See src/bounds.stet.
   claim if succeeds { result.all(item => item.at < extents.size) }

@@ -77,8 +77,9 @@ pub fn rename_by_table<L: Key + Copy + Owned>(
   write_renamed(spans, tags.size, convention)
 }
 
-// It's the spans that are renamed, since two that touch may need a mark to keep them apart once
-// they have the same label.
+// Returns the tags of spans that are in order and have their new labels. It fails at the first span
+// with a bad label, or else at the leftmost two that IO would merge. The tags are written afresh,
+// since two spans that touch may need a mark to keep them apart once they have the same label.
 fn write_renamed<L: Equal + Copy + Owned>(
   spans: [Span<L>],
   size: Size,
