@@ -17,7 +17,6 @@
 
 ### Tags as text
 - A tag with no hyphen, such as `B`, has the empty label. `B-` and lower-case letters aren't tags.
-- Only reading refuses a line end, so `spelled` writes a label that has one as it is.
 - A `NotATag` holds the text as it was given. Its message doesn't escape a backslash, so `\r` there may also have been a backslash and a letter.
 
 ### Faults and repairs
@@ -34,12 +33,5 @@
 - For rule 6, spreading measures a span in words, and carrying measures it in material, including any gaps. So `Ada` on the piece `(Ada` isn't listed by `spread`, and is by `carry`.
 
 ### Spreading and gathering
-- A word that its pieces only partly cover is seen, so it's neither trimmed nor a cause for doubt.
 - `spread` refuses what `encode` would even in a span that it would drop, and a dropped span doesn't keep two others from merging. A loss names the spans as they were given.
 - Every list that `gather` returns is in order, as are the unseen words of `spread`.
-- All the pieces are taken for one text. If a sentence pair's offsets start again and happen not to go back, nothing is refused.
-- Each call goes through all the words that it's given, even if the pieces are only one window of them.
-
-### Renaming
-- A pair that no tag uses does no harm, even if it has a bad label.
-- No table puts an item outside. With MISC to O, `B-MISC` becomes `B-O`, whose label is O.
