@@ -50,8 +50,9 @@ fn write_tags<L: Equal + Copy + Owned>(
 
   var tags = List.filled(size, Tag<L>.outside)
   for k, span in spans {
-    // The spans so far have their tags.
     invariant tags.size == size
+
+    // The spans so far have their tags.
     invariant if is_layout(spans, size) { are_written(spans, k, tags, convention) }
 
     marks_start = is_marked(convention.starts, k > 0 and are_twins(spans[k - 1], span))
