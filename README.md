@@ -204,7 +204,7 @@ Stet proves these for every input whose labels are Text.
 - **Tags read back.** `parse_tag` reads every tag that `spelled` writes, unless its label has a line end, and accepts no other text. `parse_tags` reads each text in the same way, or names the first that isn't a tag, in a message that has no line end.
 - **No call panics,** unless memory runs out, you give a negative `size`, or you call `span.of` with a span that doesn't lie within the items.
 
-The first of these is also proved for Int labels and a simple variant, except of `rename_by_table`. With any label, your own release proves that no call panics, and your own proofs can rely on how many tags a call returns, and on its spans and listed positions being in range. The other claims may be false of a label such as NaN, or too hard to prove for it.
+The first of these is also proved for Int labels and a simple variant, except of `rename_by_table`. With any label, your own release proves that no call panics. It can also rely on how many tags a call returns, and on its spans and listed positions being in range, to prove that your indexes are safe. A claim of your own may need more than that, which may be false of a label such as NaN, or too hard to prove for it. With floats, that includes a claim that gathered spans are in range.
 
 The proofs rest on the definitions in src/specs/. Those and the tests' models are this package's own reading of the conventions, and weren't compared with another tool.
 
